@@ -1,0 +1,28 @@
+# Notes
+
+## Open questions about the spec
+Where the spec is silent, the program takes the choice that can't give a false "clear".
+
+1. **Does a return visit cancel an earlier record?** Assumed not. Records have no dates and their
+   order means nothing, so a section with both an `inaccessible` and a `satisfactory` record stays
+   inaccessible. The inspector removes a record that no longer applies.
+2. **Does a section that isn't on the required list affect the verdict?** Assumed so, if it is
+   defective or wasn't fully seen, since its name may be a misspelling of a required one.
+3. **Which of the four groups has a partly seen section?** Inaccessible, marked as partly seen. A
+   section with a defect is under Defective, where any blocked view is shown too.
+4. **Should there be a report if a line can't be understood?** Assumed not. That line may hold a
+   defect or a blocked view for any section, so every such line is quoted back to the inspector, and
+   no report is written until they are mended.
+
+## Rules that must always hold
+1. My flue is never called clear if a required section was unseen, partly seen or not recorded.
+2. My flue is never called clear if any record reports a defect.
+3. A section that the inspector couldn't fully see never reads as satisfactory.
+4. Every recorded defect is in my report, however incomplete the survey, and whatever other records
+   say about that section.
+5. If the inspector noted what blocked the view, my report says so.
+6. Every required section is in my report, in exactly one group.
+7. If every required section was seen and nothing is wrong, I'm told that the flue is clear. If not,
+   I'm told why.
+
+## Other rules that a user would notice
