@@ -1,0 +1,68 @@
+// Gathers the survey's records by section, and decides which group each section belongs in.
+import ./names { Name }
+
+pub type Finding = satisfactory | defective | partly_seen | inaccessible
+
+// The note is empty if the inspector left none.
+pub data Record { section: Name, finding: Finding, note: Text }
+
+pub data Section { name: Name, is_required: Bool, records: List<Record> }
+
+pub type Group = defective | inaccessible | unrecorded | satisfactory
+
+pub fn Section.has(self, finding: Finding) -> Bool {
+  @records.any(record => record.finding == finding)
+}
+
+// The worst finding decides, so no record can cancel a defect or a blocked view.
+pub fn Section.group(self) -> Group {
+  claim (result == :defective) == @records.any(record => record.finding == :defective)
+  claim (result == :unrecorded) == (@records.size == 0)
+  claim (result == :satisfactory)
+    == (@records.size > 0 and @records.all(record => record.finding == :satisfactory))
+
+  if @has(:defective) { return :defective }
+  if @has(:inaccessible) or @has(:partly_seen) { return :inaccessible }
+  if @has(:satisfactory) { :satisfactory } else { :unrecorded }
+}
+
+// Returns the required sections in the list's order, and then any others that the records name.
+pub fn gather(required: [Name], records: [Record]) -> List<Section> {
+  // Nothing is lost: every required name has a section, and so does every record.
+  claim every name in required {
+    any section in result { section.name == name and section.is_required }
+  }
+
+  claim every record in records {
+    any section in result { section.name.key == record.section.key }
+  }
+
+  // A section has all of its own records, and no others.
+  claim every section in result {
+    section.records == records.filter(record => record.section.key == section.name.key)
+  }
+
+  // No section is made up.
+  claim every section in result {
+    if section.is_required {
+      required.has(section.name)
+    } else {
+      section.records.size > 0 and required.all(name => name.key != section.name.key)
+    }
+  }
+
+  by_key = records.group_by(record => record.section.key)
+  required_keys = Set.of(required.map(name => name.key))
+
+  var sections = required.map(name => {
+    Section { name, is_required: true, records: by_key.get(name.key) else [] }
+  })
+
+  for key, found in by_key {
+    if not required_keys.has(key) {
+      sections.push(Section { name: found[0].section, is_required: false, records: found })
+    }
+  }
+
+  sections
+}
