@@ -6,6 +6,9 @@ pub type Finding = satisfactory | defective | partly_seen | inaccessible
 // The note is empty if the inspector left none.
 pub data Record { section: Name, finding: Finding, note: Text }
 
+// An empty list would make any flue clear without a look at it.
+pub type Required = List<Name> where it.size > 0
+
 pub data Section { name: Name, is_required: Bool, records: List<Record> }
 
 pub type Group = defective | inaccessible | unrecorded | satisfactory
