@@ -18,7 +18,8 @@ pub fn Name.parse(typed: Str) -> Name? {
   if key.is_empty() { none } else { Name { text: single_spaced(typed), key } }
 }
 
-fn single_spaced(text: Str) -> Text { unicode.words(text).join(" ") }
+// Trims the text, and leaves one plain space between its words.
+pub fn single_spaced(text: Str) -> Text { unicode.words(text).join(" ") }
 
 expect Name.parse(" Loft \t Run ") == Name { text: "Loft Run", key: "loft run" }
 expect Name.parse("\u{feff}LOFT\u{a0}ru\u{200b}n")?.key == "loft run"

@@ -1,0 +1,66 @@
+import ./samples { name, record }
+
+fn problems_in(parse: fn() fails BadLines) -> List<(Int, Problem)> {
+  parse() catch bad { return bad.lines.map(line => (line.number, line.problem)) }
+  []
+}
+
+fn list_problems(text: Str) -> List<(Int, Problem)> {
+  problems_in(() => { _ = parse_names(text) })
+}
+
+fn survey_problems(text: Str) -> List<(Int, Problem)> {
+  problems_in(() => { _ = parse_records(text) })
+}
+
+test "a list has a name on each line that isn't blank, even one that looks like a comment" {
+  expect parse_names("\u{feff}Hearth\r\n\r\n \t\u{a0}\n#2 bend\n  Loft run")
+    == [name("Hearth"), name("#2 bend"), name("Loft run")]
+}
+
+test "every bad line of a list is reported" {
+  expect list_problems("Bend\n\nLoft | defective\n BEND\n\u{200b}\nCowl\rPot\n")
+    == [(3, :bar_in_name), (4, :repeated_name), (5, :blank_name), (6, :control_character)]
+}
+
+test "a record has a section, a finding and perhaps a note" {
+  text = """
+    Hearth|satisfactory
+    Liner\t| DEFECTIVE | cracked,  2 m up
+
+    Bend | Partly  Seen |
+    Loft | inaccessible | hatch locked
+    """
+
+  expect parse_records(text) == [
+    record("Hearth", :satisfactory),
+    record("Liner", :defective, "cracked, 2 m up"),
+    record("Bend", :partly_seen),
+    record("Loft", :inaccessible, "hatch locked"),
+  ]
+}
+
+test "a survey may have no records" { expect parse_records(each("", "\n \n")).is_empty() }
+
+test "every bad line of a survey is reported" {
+  expect survey_problems("Loft defective\nPot | satisfactory\n| defective\nLoft |\nLoft | defect")
+    == [(1, :not_a_record), (3, :blank_name), (4, :unknown_finding), (5, :unknown_finding)]
+}
+
+test "a finding that only resembles satisfactory is refused" {
+  finding = each("unsatisfactory", "not satisfactory", "satisfactory?", "satisfactory in part")
+  expect survey_problems("Loft | {finding}") == [(1, :unknown_finding)]
+}
+
+test "a note can't swallow the next record" {
+  expect survey_problems("Pot | satisfactory | sound Loft | defective") == [(1, :not_a_record)]
+
+  line_break = each("\r", "\u{85}", "\u{2028}")
+  expect survey_problems("Pot | satisfactory | sound{line_break}Loft | defective")
+    == [(1, :control_character)]
+}
+
+test "a note can't steer the terminal" {
+  control = each("\u{1b}[2J", "\u{8}", "\u{202e}", "\u{0}")
+  expect survey_problems("Pot | satisfactory | {control}") == [(1, :control_character)]
+}
