@@ -1,0 +1,105 @@
+import ./samples { name, record }
+
+fn report_on(required: [Str], records: [Record]) -> Text {
+  render(survey.gather(required.map(name), records))
+}
+
+fn loft_lines(records: [Record]) -> List<Text> {
+  section_lines(survey.gather([name("Loft")], records)[0])
+}
+
+test "a clear report says why, and shows that the other groups are empty" {
+  records = [record("Pot", :satisfactory), record("Hearth", :satisfactory, "swept")]
+  expect report_on(["Hearth", "Pot"], records) == """
+    FLUE INSPECTION REPORT
+
+    Verdict: CLEAR
+
+    Reasons:
+      - Every required section was fully seen, and no defect was recorded.
+
+    DEFECTIVE - a fault was found
+      (none)
+
+    INACCESSIBLE - not fully seen, so a fault can't be ruled out
+      (none)
+
+    UNRECORDED - missing from the survey, so a fault can't be ruled out
+      (none)
+
+    SATISFACTORY - fully seen, and no fault was found
+      Hearth
+        Note: swept
+      Pot
+
+    """
+}
+
+test "an incomplete survey's report has each defect, gap and obstruction" {
+  records = [
+    record("Hearth", :satisfactory),
+    record("Liner", :partly_seen, "a bird's nest"),
+    record("Liner", :defective, "cracked"),
+    record("Loft", :inaccessible, "hatch locked"),
+    record("Cowl", :defective, "loose"),
+  ]
+
+  expect report_on(["Hearth", "Liner", "Loft", "Pot"], records) == """
+    FLUE INSPECTION REPORT
+
+    Verdict: NOT CLEAR - defective, and the survey is incomplete
+
+    Reasons:
+      - Defect found: Liner
+      - Defect found: Cowl (not on the required list)
+      - Could not be seen: Loft
+      - Only partly seen: Liner
+      - No survey record: Pot
+
+    DEFECTIVE - a fault was found
+      Liner
+        Only partly seen. What blocked the view: a bird's nest
+        Defect: cracked
+      Cowl (not on the required list)
+        Defect: loose
+
+    INACCESSIBLE - not fully seen, so a fault can't be ruled out
+      Loft
+        Could not be seen. What blocked the view: hatch locked
+
+    UNRECORDED - missing from the survey, so a fault can't be ruled out
+      Pot
+
+    SATISFACTORY - fully seen, and no fault was found
+      Hearth
+
+    """
+}
+
+test "a defect alone, or a gap alone, has its own verdict" {
+  expect report_on(["Loft"], [record("Loft", :defective)]).lines()[2]
+    == "Verdict: NOT CLEAR - defective"
+  expect report_on(["Loft"], []).lines()[2] == "Verdict: NOT CLEAR - the survey is incomplete"
+}
+
+test "a record that calls a section sound comes after its problems, and is marked" {
+  sound = record("Loft", :satisfactory, "looked sound")
+  expect loft_lines([sound, record("Loft", :defective, "cracked")]) == [
+    "  Loft",
+    "    Defect: cracked",
+    "    A record that reported no problem is overruled. Its note: looked sound",
+  ]
+  expect loft_lines([sound, record("Loft", :inaccessible, "boxed in")]) == [
+    "  Loft",
+    "    Could not be seen. What blocked the view: boxed in",
+    "    A record that reported no problem is overruled. Its note: looked sound",
+  ]
+}
+
+test "a problem with no note still appears" {
+  expect loft_lines([record("Loft", :defective), record("Loft", :partly_seen)]) == [
+    "  Loft",
+    "    Defect: no details were noted",
+    "    Only partly seen. What blocked the view was not noted.",
+  ]
+}
