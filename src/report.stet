@@ -1,10 +1,13 @@
 // Words and lays out the homeowner's report.
-import ./survey { Group, Record, Section }
+import ./survey { Group, Record, Required, Section }
 import ./verdict { Concern, Verdict }
 
 pub fn render(sections: [Section]) -> Text { lines(sections).join("\n") + "\n" }
 
 fn lines(sections: [Section]) -> List<Text> {
+  claim result.size > 2 and (result[2] == "Verdict: CLEAR") == (verdict.decide(sections) == :clear)
+  claim every section in sections { covers(result, section) }
+
   overall = verdict.decide(sections)
   var lines: List<Text> = [
     "FLUE INSPECTION REPORT",
@@ -43,10 +46,21 @@ table concern_words(concern: Concern) -> Str {
 }
 
 fn group_lines(sections: [Section], group: Group) -> List<Text> {
-  members = sections.filter(section => section.group() == group)
-  heading: List<Text> = ["", heading(group)]
-  if members.is_empty() { return heading + ["  (none)"] }
-  heading + members.flat_map(section_lines)
+  claim every section in sections {
+    if section.group() == group { covers(result, section) }
+  }
+
+  var listed = List<Text>()
+  for at, section in sections {
+    invariant every done in sections[..at] {
+      if done.group() == group { covers(listed, done) }
+    }
+
+    if section.group() == group { listed += section_lines(section) }
+  }
+
+  if listed.is_empty() { listed.push("  (none)") }
+  ["", heading(group)] + listed
 }
 
 table heading(group: Group) -> Str {
@@ -58,6 +72,8 @@ table heading(group: Group) -> Str {
 
 // Problems come first, so that the reader meets them before any record that they overrule.
 fn section_lines(section: Section) -> List<Text> {
+  claim covers(result, section)
+
   problems = section.records.filter_map(problem_line)
   sound = section.records.filter(record => record.finding == :satisfactory)
 
@@ -103,4 +119,37 @@ fn title(section: Section) -> Text {
   } else {
     "{section.name.text} (not on the required list)"
   }
+}
+
+// The line that a record's problem has to get, with the inspector's note in it word for word.
+spec fn line_owed(record: Record) -> [u8] {
+  is_noted = record.note.size > 0
+  match record.finding {
+    :satisfactory => ""
+    :defective if is_noted => "    Defect: {record.note}"
+    :defective => "    Defect: no details were noted"
+    :partly_seen if is_noted => "    Only partly seen. What blocked the view: {record.note}"
+    :partly_seen => "    Only partly seen. What blocked the view was not noted."
+    :inaccessible if is_noted => "    Could not be seen. What blocked the view: {record.note}"
+    :inaccessible => "    Could not be seen. What blocked the view was not noted."
+  }
+}
+
+spec fn shows(lines: [Text], record: Record) -> Bool {
+  record.finding == :satisfactory or any line in lines { line.bytes == line_owed(record) }
+}
+
+// Whether the lines name the section, if it's required, and show each of its problems.
+spec fn covers(lines: [Text], section: Section) -> Bool {
+  (not section.is_required or lines.has("  {section.name.text}"))
+    and every record in section.records { shows(lines, record) }
+}
+
+// What the report has, in terms of what the inspector wrote.
+pub proof fn hides_nothing(required: Required, records: [Record]) {
+  claim (lines(survey.gather(required, records))[2] == "Verdict: CLEAR")
+    == verdict.is_seen_and_sound(required, records)
+
+  claim every record in records { shows(lines(survey.gather(required, records)), record) }
+  claim every name in required { lines(survey.gather(required, records)).has("  {name.text}") }
 }

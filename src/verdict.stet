@@ -38,11 +38,14 @@ spec fn is_recorded(name: Name, records: [Record]) -> Bool {
   any record in records { record.section.key == name.key }
 }
 
+pub spec fn is_seen_and_sound(required: [Name], records: [Record]) -> Bool {
+  (every name in required { is_recorded(name, records) })
+    and every record in records { record.finding == :satisfactory }
+}
+
 // The verdict in terms of what the inspector wrote, so that it covers the gathering too.
 pub proof fn follows_the_records(required: Required, records: [Record]) {
-  claim (decide(survey.gather(required, records)) == :clear)
-    == ((every name in required { is_recorded(name, records) })
-      and (every record in records { record.finding == :satisfactory }))
+  claim (decide(survey.gather(required, records)) == :clear) == is_seen_and_sound(required, records)
 
   claim (decide(survey.gather(required, records)) is :defective | :defective_and_incomplete)
     == any record in records { record.finding == :defective }
