@@ -64,3 +64,11 @@ test "a note can't steer the terminal" {
   control = each("\u{1b}[2J", "\u{8}", "\u{202e}", "\u{0}")
   expect survey_problems("Pot | satisfactory | {control}") == [(1, :control_character)]
 }
+
+test "a damaged survey is refused, or still has its defect" (position: u16, new_byte: u8) {
+  var damaged = copy "Pot | satisfactory | sound\nLoft | defective | cracked\n".bytes
+  damaged[Int(position) % damaged.size] = new_byte
+  text = damaged.utf8() else return
+  records = parse_records(text) catch _ { return }
+  expect records.any(one => one.finding == :defective)
+}
