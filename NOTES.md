@@ -26,3 +26,14 @@ Where the spec is silent, the program takes the choice that can't give a false "
    I'm told why.
 
 ## Other rules that a user would notice
+- Names are also matched without regard to invisible characters, or to whether an accent was typed
+  as one character or two. A required section is shown as the list spells it, and any other as its
+  first record does.
+- Within a group, required sections come in the list's order. Others follow, marked "not on the
+  required list". All four groups are always printed.
+- A satisfactory record for a section with a defect or a blocked view is shown as overruled.
+- A defect or a blocked view needs no note. The report then says that none was made.
+- A survey with no records is valid, and leaves every section unrecorded.
+- A line with a control character other than a tab, or with a text direction mark, is refused.
+- If the list of sections is refused, the survey isn't read, so its mistakes show on the next run.
+- Runs of spaces in a name or a note become one space. Long lines aren't wrapped.

@@ -1,0 +1,5 @@
+Fireplace opening
+Bedroom run
+Bend behind the wall
+Attic run
+Chimney pot
