@@ -1,5 +1,6 @@
 // These tests run the real main on a simulated machine.
 import server/scenarios { CommandResult, run_command, start_command, write_file }
+import ./model { Entry, Place, Seen, Visit }
 
 fn with_files(sections: Str, records: [u8], scene: fn()) {
   scenarios.run(main, autostart: false, () => {
@@ -77,81 +78,35 @@ test "a report that couldn't be written exits with 3" with scenarios {
   })
 }
 
-// With so few places, generated records often name the same one.
-table Place | title: Str {
-  hearth    | "Hearth"
-  loft      | "Loft run"
-  pot       | "Pot"
-}
-
-table Seen | word: Str {
-  sound    | "satisfactory"
-  faulty   | "defective"
-  in_part  | "partly seen"
-  hidden   | "inaccessible"
-}
-
-data Entry { place: Place, seen: Seen }
-
-// A plain reading of the spec, which shares nothing with the code.
-fn expected_heading(place: Place, is_listed: Bool, entries: [Entry]) -> Str? {
-  seen = entries.filter(entry => entry.place == place).map(entry => entry.seen)
-  if seen.is_empty() {
-    return if is_listed { "UNRECORDED" } else { none }
-  }
-
-  if seen.all(one => one == :sound) { return "SATISFACTORY" }
-  if seen.has(:faulty) { "DEFECTIVE" } else { "INACCESSIBLE" }
-}
-
-// The first word of the heading above each line that `is_wanted`.
-fn headings_over(printed: Str, is_wanted: fn(Str) -> Bool) -> List<Text> {
-  var heading = "", found = List<Text>()
-  for line in printed.lines() {
-    if not line.starts_with(" ") { heading = line.cut(' ').0 }
-    if is_wanted(line) { found.push(heading) }
-  }
-
-  found
-}
-
-test "the printed report agrees with a plain model" (last: Place, entries: List<Entry>)
-    with scenarios {
-  listed = Place.all.filter(place => Int(place) <= Int(last))
-  var records = ""
-  for at, entry in entries {
-    title = if at % 2 == 0 {
-      entry.place.title.upper_ascii()
-    } else {
-      entry.place.title.lower_ascii()
-    }
-
-    records.add("{title} | {entry.seen.word} | note {at}\n")
-  }
-
-  with_files(listed.map(place => place.title).join("\n"), records, () => {
-    result = run_command("sections survey")
-    is_clear = entries.all(entry => entry.seen == :sound)
-      and listed.all(place => entries.any(entry => entry.place == place))
-    expect result.exit_code == if is_clear { 0 } else { 1 }
-    expect result.stdout.lines().has("Verdict: CLEAR") == is_clear
-
-    // Each section is listed once, under the right heading, and is a reason unless it's sound.
-    for place in Place.all {
-      name = place.title.lower_ascii()
-      found = headings_over(result.stdout, line => line.lower_ascii().starts_with("  {name}"))
-      expected = expected_heading(place, listed.has(place), entries)
-      expect found.size <= 1 and found.first() == expected
-
-      is_reason =
-        headings_over(result.stdout, line => line.lower_ascii().contains(name)).has("Reasons:")
-      expect is_reason == (expected is some(heading) and heading != "SATISFACTORY")
-    }
-
-    // So is each note.
-    for at, entry in entries {
-      found = headings_over(result.stdout, line => line.ends_with(": note {at}"))
-      expect found.size == 1 and found.first() == expected_heading(entry.place, true, entries)
-    }
+fn expect_agreement(visit: Visit) {
+  with_files(visit.sections_file(), visit.survey_file(), () => {
+    exit_code = if visit.is_clear() { 0 } else { 1 }
+    expect run_command("sections survey") == CommandResult { exit_code, stdout: visit.report() }
   })
+}
+
+test "the printed report agrees with a plain model" (
+  first: Place,
+  others: List<Place>,
+  entries: List<Entry>,
+) with scenarios {
+  var listed: List<Place> = [first]
+  for place in others { listed.push_unique(place) }
+  expect_agreement(Visit { listed, entries })
+}
+
+// Generated surveys are seldom clear or complete, so this one reaches every verdict for certain.
+test "the model agrees on every mix of findings for a section, beside a second one" with scenarios {
+  var entries = List<Entry>()
+  for seen in Seen.all {
+    if each(false, true) { entries.push(Entry { place: :bend, seen }) }
+  }
+
+  if each(false, true) {
+    entries.push(Entry { place: :dotted_bend, seen: each(Seen.all) })
+  }
+
+  var listed: List<Place> = [:dotted_bend]
+  if each(false, true) { listed.push(:bend) }
+  expect_agreement(Visit { listed, entries })
 }
