@@ -19,7 +19,47 @@ pub fn Name.parse(typed: Str) -> Name? {
 }
 
 // Trims the text, and leaves one plain space between its words.
-pub fn single_spaced(text: Str) -> Text { unicode.words(text).join(" ") }
+pub fn single_spaced(text: Str) -> Text {
+  claim chars_of(result) == respaced(chars_of(text))
+
+  // Nothing but whitespace is lost or added.
+  claim without_spaces(chars_of(result)) == without_spaces(chars_of(text))
+
+  // This doesn't call `unicode.words`, since a proof can't tell what's in those.
+  var spaced = "", follows_space = false
+  spec var done: List<Char> = []
+  for char in text.chars {
+    invariant done + chars_of(_rest) == chars_of(text)
+    invariant chars_of(spaced) == respaced(done)
+    invariant follows_space == (done.last() is some(last) and last.is_space())
+
+    if not char.is_space() {
+      if follows_space and not spaced.is_empty() { spaced.push_char(' ') }
+      spaced.push_char(char)
+    }
+
+    follows_space = char.is_space()
+    spec done += [char]
+  }
+
+  spaced
+}
+
+spec fn chars_of(text: Str) -> [Char] { text.chars.remaining() }
+
+spec fn without_spaces(chars: [Char]) -> [Char] { chars.filter(char => not char.is_space()) }
+
+// Drops all whitespace, and puts a plain space before each word but the first.
+spec fn respaced(chars: [Char]) -> [Char] {
+  claim without_spaces(result) == without_spaces(chars)
+
+  last = chars.last() else return []
+  earlier = chars[..chars.size - 1]
+  if last.is_space() { return respaced(earlier) }
+
+  starts_word = earlier.last() is some(previous) and previous.is_space()
+  respaced(earlier) + if starts_word and respaced(earlier).size > 0 { [' ', last] } else { [last] }
+}
 
 expect Name.parse(" Loft \t Run ") == Name { text: "Loft Run", key: "loft run" }
 expect Name.parse("\u{feff}LOFT\u{a0}ru\u{200b}n")?.key == "loft run"
