@@ -32,6 +32,15 @@ test "any other flue gets its report, and exits with 1" with scenarios {
   })
 }
 
+test "a record doesn't clear a section whose name is only like its own" with scenarios {
+  (listed, recorded) = each(("Bend 1.5", "Bend 15"), ("Flue A", "Flue A'"), ("Côte", "Cote"))
+  with_files(listed, "{recorded} | satisfactory", () => {
+    result = run_command("sections survey")
+    expect result.exit_code == 1
+    expect result.stdout.lines().has("  - No survey record: {listed}")
+  })
+}
+
 test "each bad line is quoted, and there's no report" with scenarios {
   with_files("Loft\n", "Loft | satisfactory\nLoft | defectve | cracked\nPot\u{1b}[2J\n", () => {
     expect run_command("sections survey") == refused([

@@ -9,13 +9,33 @@ pub type Name { pub readonly text: Text, pub readonly key: Text }
 // The key ignores case, spacing and invisible characters. Otherwise two names could look the same
 // in a report, with one under Satisfactory and the other under Inaccessible.
 pub fn Name.parse(typed: Str) -> Name? {
+  claim (result is none) == key_owed(typed).is_empty()
+  claim if result is some(name) {
+    name.text == single_spaced(typed) and name.key == key_owed(typed)
+  }
+
+  key = unicode.name_key(single_spaced(visible_part(typed)))
+  if key.is_empty() { none } else { Name { text: single_spaced(typed), key } }
+}
+
+// All that a key may ignore: invisible characters, extra spaces, and what Unicode's canonical
+// caseless matching does. If it ignored more, a record for "Bend 15" could clear "Bend 1.5".
+fn key_owed(typed: Str) -> Text {
+  unicode.nfc(unicode.fold_full(unicode.nfd(unicode.trim(single_spaced(visible_part(typed))))))
+}
+
+fn visible_part(text: Str) -> Text {
+  claim chars_of(result) == without_invisibles(chars_of(text))
+
   var visible = ""
-  for char in typed.chars {
+  for char in text.chars {
+    invariant chars_of(visible) + without_invisibles(chars_of(_rest))
+      == without_invisibles(chars_of(text))
+
     if not unicode.is_default_ignorable(char) { visible.push_char(char) }
   }
 
-  key = unicode.name_key(single_spaced(visible))
-  if key.is_empty() { none } else { Name { text: single_spaced(typed), key } }
+  visible
 }
 
 // Trims the text, and leaves one plain space between its words.
@@ -48,6 +68,10 @@ pub fn single_spaced(text: Str) -> Text {
 spec fn chars_of(text: Str) -> [Char] { text.chars.remaining() }
 
 spec fn without_spaces(chars: [Char]) -> [Char] { chars.filter(char => not char.is_space()) }
+
+spec fn without_invisibles(chars: [Char]) -> [Char] {
+  chars.filter(char => not unicode.is_default_ignorable(char))
+}
 
 // Drops all whitespace, and puts a plain space before each word but the first.
 spec fn respaced(chars: [Char]) -> [Char] {

@@ -9,3 +9,36 @@ test "single spacing agrees with the library's words" (parts: List<Text>) {
   text = parts.join(each("", " ", "\t\u{a0}"))
   expect single_spaced(text) == unicode.words(text).join(" ")
 }
+
+fn key_of(typed: Str) -> Text { Name.parse(typed)?.key else panic("the name isn't blank") }
+
+fn are_all_apart(names: [Str]) -> Bool { Set.of(names.map(key_of)).size == names.size }
+
+test "names that differ only in punctuation, digits or word breaks stay apart" {
+  expect are_all_apart([
+    "Bend 15", "Bend 1.5", "Bend 1,5", "Bend 1-5", "Bend 1–5", "Bend 1/5", "Bend 1 5", "Bend 1..5",
+    "Bend 1.50", "Bend 015", "Bend 51", "Bend 1⁵", "Bend -15", "Bend #15", "Bend 15.", "Bend 15'",
+    "Bend 15\"", "Bend 15°", "Bend (15)", "Bend15", "Bend-15", "Bend_15", "#Bend 15", "- Bend 15",
+  ])
+}
+
+test "names that differ only in an accent stay apart" {
+  expect are_all_apart(["Cote", "Côte", "Coté", "Côté", "Cotè", "Çote"])
+  expect are_all_apart(["Ror", "Rör", "Rør", "Rőr", "Roer"])
+}
+
+// The proof takes Unicode's tables as given, so this tries what they do to each character.
+test "no visible character is dropped from a name, or taken for a different one" {
+  set_time_limit(120s)
+  var spellings_by_key = Map<Text, Text>()
+  spellings_by_key[key_of("15")] = ""
+  spellings_by_key[key_of("1 5")] = " "
+  for code in 0..=0x10_ffff {
+    char = Char.of(u32(code)) else continue
+    if unicode.category(char) is :unassigned | :private_use { continue }
+    if char.is_space() or unicode.is_default_ignorable(char) { continue }
+
+    spelling = unicode.fold_full(unicode.nfd("{char}"))
+    expect spellings_by_key.get_or_insert(key_of("1{char}5"), spelling) == spelling
+  }
+}
