@@ -1,6 +1,5 @@
 // Reads the two files' formats. Neither has comments, and only a blank line is ever skipped, since
 // a line that went unread could be a required section or a defect.
-import unicode
 import ./names { Name }
 import ./survey { Finding, Record }
 
@@ -20,31 +19,65 @@ pub data BadLines { lines: List<BadLine> }
 
 // Reads the list of required sections, which has a name on each line.
 pub fn parse_names(text: Str) -> List<Name> {
-  claim if succeeds {
-    result.size == text.lines().count(line => not is_blank(line))
+  claim if succeeds { are_names_in(text.lines(), result) }
+  claim if succeeds { result.all_distinct(name => name.key) }
+
+  var listed = List<Name>(), keys = Set<Text>(), bad_lines = List<BadLine>()
+  for index, line in text.lines() {
+    invariant if bad_lines.is_empty() { are_names_in(text.lines()[..index], listed) }
+    invariant listed.all_distinct(name => name.key) and every name in listed { keys.has(name.key) }
+
+    if is_blank(line) { continue }
+    {
+      name = parse_name(line)
+
+      // If two sections shared a name, a look at one of them would pass for both.
+      if not keys.add(name.key) { fail Problem.repeated_name }
+      listed.push(name)
+    } catch problem {
+      bad_lines.push(BadLine { number: index + 1, text: line, problem })
+    }
   }
 
-  var seen = Set<Text>()
-  parse_lines(text, line => {
-    if line.has('|') { fail Problem.bar_in_name }
-    name = Name.parse(line) else fail Problem.blank_name
-
-    // If two sections shared a name, a look at one of them would pass for both.
-    if not seen.add(name.key) { fail Problem.repeated_name }
-    name
-  })
+  if not bad_lines.is_empty() { fail BadLines { lines: bad_lines } }
+  listed
 }
 
 // Reads the survey, which has a record on each line.
 pub fn parse_records(text: Str) -> List<Record> {
-  claim if succeeds {
-    result.size == text.lines().count(line => not is_blank(line))
+  claim if succeeds { are_records_in(text.lines(), result) }
+  claim succeeds == every line in text.lines() { not is_written(line) or is_well_formed(line) }
+
+  var records = List<Record>(), bad_lines = List<BadLine>()
+  for index, line in text.lines() {
+    invariant if bad_lines.is_empty() { are_records_in(text.lines()[..index], records) }
+    invariant bad_lines.is_empty()
+      == every done in text.lines()[..index] { not is_written(done) or is_well_formed(done) }
+
+    if is_blank(line) { continue }
+    records.push(parse_record(line)) catch problem {
+      bad_lines.push(BadLine { number: index + 1, text: line, problem })
+    }
   }
 
-  parse_lines(text, parse_record)
+  if not bad_lines.is_empty() { fail BadLines { lines: bad_lines } }
+  records
+}
+
+fn parse_name(line: Str) -> Name {
+  claim if succeeds { is_name_in(line, result) }
+
+  if not is_printable(line) { fail Problem.control_character }
+  if line.has('|') { fail Problem.bar_in_name }
+  Name.parse(line) else fail Problem.blank_name
 }
 
 fn parse_record(line: Str) -> Record {
+  claim if succeeds { is_record_in(line, result) }
+  claim succeeds == is_well_formed(line)
+
+  if not is_printable(line) { fail Problem.control_character }
+
   // A note can't contain a bar. If two lines were run together, the first one's note would
   // otherwise swallow the second record.
   fields = line.split('|').list()
@@ -65,27 +98,66 @@ table finding_named(words: Str) -> Finding? {
   else           => none
 }
 
-inline fn parse_lines<T>(text: Str, parse: fn(Str) -> T fails Problem) -> List<T> {
-  var items = List<T>(), bad_lines = List<BadLine>()
-  for index, line in text.lines() {
-    if is_blank(line) { continue }
-    {
-      check_printable(line)
-      items.push(parse(line))
-    } catch problem {
-      bad_lines.push(BadLine { number: index + 1, text: line, problem })
-    }
-  }
+fn is_blank(line: Str) -> Bool { line.chars.all(char => char.is_space()) }
 
-  if not bad_lines.is_empty() { fail BadLines { lines: bad_lines } }
-  items
+// Names and notes go into the report, where an unsafe character could overwrite or reorder the
+// text.
+fn is_printable(line: Str) -> Bool {
+  line.chars.all(char => char == '\t' or not char.is_unsafe_to_print())
 }
 
-fn is_blank(line: Str) -> Bool { unicode.trim(line).is_empty() }
+// Whether these are the names that the lines give, one for each that isn't blank and in order.
+pub spec fn are_names_in(lines: [Str], listed: [Name]) -> Bool {
+  written = lines.filter(is_written)
+  listed.size == written.size and every at, name in listed { is_name_in(written[at], name) }
+}
 
-// Names and notes go into the report, where such a character could overwrite or reorder the text.
-fn check_printable(line: Str) {
-  if line.chars.any(char => char != '\t' and char.is_unsafe_to_print()) {
-    fail Problem.control_character
+// The same for records.
+pub spec fn are_records_in(lines: [Str], records: [Record]) -> Bool {
+  written = lines.filter(is_written)
+  records.size == written.size and every at, record in records { is_record_in(written[at], record) }
+}
+
+spec fn is_written(line: Str) -> Bool {
+  any char in line.chars { not char.is_space() }
+}
+
+spec fn is_name_in(line: Str, name: Name) -> Bool {
+  opaque
+  Name.parse(line) == name
+}
+
+// Whether the record has the line's section, finding and note, and the line has nothing more.
+spec fn is_record_in(line: Str, record: Record) -> Bool {
+  opaque
+  fields = line.split('|').list()
+  2 <= fields.size <= 3
+    and Name.parse(fields[0]) == record.section
+    and says(fields[1], record.finding)
+    and if fields.size == 3 {
+      record.note == names.single_spaced(fields[2])
+    } else {
+      record.note == ""
+    }
+}
+
+spec fn is_well_formed(line: Str) -> Bool {
+  opaque
+  fields = line.split('|').list()
+  (every char in line.chars {
+    if char.is_unsafe_to_print() { char == '\t' }
+  })
+    and 2 <= fields.size <= 3
+    and Name.parse(fields[0]) is not none
+    and any finding in Finding.all { says(fields[1], finding) }
+}
+
+spec fn says(field: Str, finding: Finding) -> Bool {
+  words = names.single_spaced(field).lower_ascii()
+  match finding {
+    :satisfactory => words == "satisfactory"
+    :defective => words == "defective"
+    :partly_seen => words == "partly seen"
+    :inaccessible => words == "inaccessible"
   }
 }

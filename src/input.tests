@@ -40,6 +40,17 @@ test "a record has a section, a finding and perhaps a note" {
   ]
 }
 
+test "a note is kept as it was written, and never changes the finding" {
+  (words, finding) = each(
+    ("satisfactory", Finding.satisfactory),
+    ("defective", Finding.defective),
+    ("partly seen", Finding.partly_seen),
+    ("inaccessible", Finding.inaccessible),
+  )
+  note = each("satisfactory", "defective", "-", "n/a", "#2 Bend: 1.5 m, 45°; \"CO\" (côté)")
+  expect parse_records("Loft | {words} | {note}") == [record("Loft", finding, note)]
+}
+
 test "a survey may have no records" { expect parse_records(each("", "\n \n")).is_empty() }
 
 test "every bad line of a survey is reported" {
