@@ -1,12 +1,16 @@
 // Words and lays out the homeowner's report.
+import ./owed
 import ./survey { Group, Record, Required, Section }
 import ./verdict { Concern, Verdict }
 
-pub fn render(sections: [Section]) -> Text { lines(sections).join("\n") + "\n" }
+pub fn render(sections: [Section]) -> Text {
+  claim result == owed.text(sections)
+
+  lines(sections).join("\n") + "\n"
+}
 
 fn lines(sections: [Section]) -> List<Text> {
-  claim result.size > 2 and (result[2] == "Verdict: CLEAR") == (verdict.decide(sections) == :clear)
-  claim every section in sections { covers(result, section) }
+  claim result == owed.lines(sections)
 
   overall = verdict.decide(sections)
   var lines: List<Text> = [
@@ -16,13 +20,21 @@ fn lines(sections: [Section]) -> List<Text> {
     "",
     "Reasons:",
   ]
-  if overall == :clear {
-    lines.push("  - Every required section was fully seen, and no defect was recorded.")
-  }
-
-  lines += Concern.all.flat_map(concern => reason_lines(sections, concern))
+  prove lines == owed.opening(sections)
+  lines += reasons(sections, overall)
   lines += Group.all.flat_map(group => group_lines(sections, group))
   lines
+}
+
+fn reasons(sections: [Section], overall: Verdict) -> List<Text> {
+  proved require overall == verdict.decide(sections)
+  claim result == owed.reasons(sections)
+
+  if overall == :clear {
+    return ["  - Every required section was fully seen, and no defect was recorded."]
+  }
+
+  Concern.all.flat_map(concern => reason_lines(sections, concern))
 }
 
 table verdict_words(overall: Verdict) -> Str {
@@ -46,15 +58,14 @@ table concern_words(concern: Concern) -> Str {
 }
 
 fn group_lines(sections: [Section], group: Group) -> List<Text> {
-  claim every section in sections {
-    if section.group() == group { covers(result, section) }
-  }
+  claim result == owed.group(sections, group)
 
   var listed = List<Text>()
   for at, section in sections {
-    invariant every done in sections[..at] {
-      if done.group() == group { covers(listed, done) }
-    }
+    spec members = sections[..at].filter(done => owed.belongs(done, group))
+
+    invariant listed == members.flat_map(owed.entry)
+    invariant listed.is_empty() == (members.size == 0)
 
     if section.group() == group { listed += section_lines(section) }
   }
@@ -72,10 +83,12 @@ table heading(group: Group) -> Str {
 
 // Problems come first, so that the reader meets them before any record that they overrule.
 fn section_lines(section: Section) -> List<Text> {
-  claim covers(result, section)
+  claim result == owed.entry(section)
 
   problems = section.records.filter_map(problem_line)
   sound = section.records.filter(record => record.finding == :satisfactory)
+  prove problems
+    == section.records.filter(record => record.finding != :satisfactory).map(owed.problem)
 
   var lines: List<Text> = ["  {title(section)}"]
   lines += problems
@@ -91,6 +104,9 @@ fn section_lines(section: Section) -> List<Text> {
 }
 
 fn problem_line(record: Record) -> Text? {
+  claim (result is none) == (record.finding == :satisfactory)
+  claim if result is some(line) { line == owed.problem(record) }
+
   match record.finding {
     :satisfactory => none
     :defective if record.note.is_empty() => "    Defect: no details were noted"
@@ -109,6 +125,8 @@ fn obstruction(note: Str) -> Text {
 }
 
 fn overruled_line(record: Record) -> Text {
+  claim result == owed.overruled(record)
+
   note = if record.note.is_empty() { "" } else { " Its note: {record.note}" }
   "    A record that reported no problem is overruled.{note}"
 }
@@ -119,37 +137,4 @@ fn title(section: Section) -> Text {
   } else {
     "{section.name.text} (not on the required list)"
   }
-}
-
-// The line that a record's problem has to get, with the inspector's note in it word for word.
-spec fn line_owed(record: Record) -> [u8] {
-  is_noted = record.note.size > 0
-  match record.finding {
-    :satisfactory => ""
-    :defective if is_noted => "    Defect: {record.note}"
-    :defective => "    Defect: no details were noted"
-    :partly_seen if is_noted => "    Only partly seen. What blocked the view: {record.note}"
-    :partly_seen => "    Only partly seen. What blocked the view was not noted."
-    :inaccessible if is_noted => "    Could not be seen. What blocked the view: {record.note}"
-    :inaccessible => "    Could not be seen. What blocked the view was not noted."
-  }
-}
-
-spec fn shows(lines: [Text], record: Record) -> Bool {
-  record.finding == :satisfactory or any line in lines { line.bytes == line_owed(record) }
-}
-
-// Whether the lines name the section, if it's required, and show each of its problems.
-spec fn covers(lines: [Text], section: Section) -> Bool {
-  (not section.is_required or lines.has("  {section.name.text}"))
-    and every record in section.records { shows(lines, record) }
-}
-
-// What the report has, in terms of what the inspector wrote.
-pub proof fn hides_nothing(required: Required, records: [Record]) {
-  claim (lines(survey.gather(required, records))[2] == "Verdict: CLEAR")
-    == verdict.is_seen_and_sound(required, records)
-
-  claim every record in records { shows(lines(survey.gather(required, records)), record) }
-  claim every name in required { lines(survey.gather(required, records)).has("  {name.text}") }
 }

@@ -50,8 +50,15 @@ pub fn gather(required: [Name], records: [Record]) -> List<Section> {
     if section.is_required {
       required.has(section.name)
     } else {
-      section.records.size > 0 and required.all(name => name.key != section.name.key)
+      section.records.size > 0
+        and section.name == section.records[0].section
+        and required.all(name => name.key != section.name.key)
     }
+  }
+
+  // No section comes twice.
+  claim if required.all_distinct(name => name.key) {
+    result.all_distinct(section => section.name.key)
   }
 
   by_key = records.group_by(record => record.section.key)
@@ -62,6 +69,19 @@ pub fn gather(required: [Name], records: [Record]) -> List<Section> {
   })
 
   for key, found in by_key {
+    invariant every record in records {
+      _rest.has(record.section.key)
+        or any section in sections { section.name.key == record.section.key }
+    }
+
+    invariant every section in sections {
+      required_keys.has(section.name.key) or not _rest.has(section.name.key)
+    }
+
+    invariant if required.all_distinct(name => name.key) {
+      sections.all_distinct(section => section.name.key)
+    }
+
     if not required_keys.has(key) {
       sections.push(Section { name: found[0].section, is_required: false, records: found })
     }

@@ -1,0 +1,38 @@
+// Shows that the report leaves out nothing that the inspector wrote.
+part of owed
+
+pub proof fn hides_nothing(required: Required, records: [Record], sections: [Section]) {
+  require sections == survey.gather(required, records)
+
+  claim (lines(sections)[2] == "Verdict: CLEAR") == verdict.is_seen_and_sound(required, records)
+  claim every name in required { lines(sections).has("  {name.text}") }
+  claim every record in records {
+    record.finding == :satisfactory or lines(sections).has(problem(record))
+  }
+
+  verdict.follows_the_records(required, records)
+  prove is_clear(sections) == (verdict.decide(sections) == :clear)
+  prove lines(sections)[2] == verdict_line(sections)
+  prove every section in sections { covers(lines(sections), section) } by {
+    is_covered(sections, section)
+  }
+}
+
+// Whether the lines name the section, and show each of its problems.
+spec fn covers(report: [[u8]], section: Section) -> Bool {
+  report.has("  " + title(section)) and every record in section.records {
+    record.finding == :satisfactory or report.has(problem(record))
+  }
+}
+
+proof fn is_covered(sections: [Section], section: Section) {
+  require sections.has(section)
+  claim covers(lines(sections), section)
+
+  prove covers(entry(section), section)
+  prove every which: Group {
+    if belongs(section, which) { covers(group(sections, which), section) }
+  }
+}
+
+pub proof fn always_says_why(sections: [Section]) { claim reasons(sections).size > 0 }
