@@ -5,6 +5,7 @@ import cli
 import io
 import printf
 import ./input { BadLines }
+import ./owed
 import ./report
 import ./survey { Record, Required }
 import ./verdict
@@ -26,11 +27,27 @@ Options is cli.Cli { sections as "SECTIONS", survey as "SURVEY" }
 type Refusal { messages: List<Text> }
 
 fn read_required(path: Path) -> Required {
+  claim if succeeds {
+    any io.read_text(from, _) returned text {
+      from == path and input.are_names_in(text.lines(), result)
+    }
+  }
+
+  claim if succeeds { result.all_distinct(name => name.key) }
+
   listed = input.parse_names(read(path)) catch BadLines(bad) { fail refusal(path, bad) }
   Required.of(listed) else fail Refusal { messages: ["{path.display()}: no sections are listed"] }
 }
 
 fn read_records(path: Path) -> List<Record> {
+  claim if succeeds {
+    any io.read_text(from, _) returned text {
+      from == path and input.are_records_in(text.lines(), result)
+    }
+  }
+
+  claim if fails { io.read_text failed _ or input.parse_records failed _ }
+
   input.parse_records(read(path)) catch BadLines(bad) { fail refusal(path, bad) }
 }
 
@@ -49,21 +66,49 @@ fn refusal(path: Path, bad: BadLines) -> Refusal {
 
 fn complain(message: Str) { io.print_error("{program}: {message}") }
 
+spec fn is_refused() -> Bool { read_required failed _ or read_records failed _ }
+
 fn main() -> u8 {
+  // These two rule out any output that io.printed() wouldn't see.
+  claim never uses files except [files.read]
+  claim never uses programs
+
+  claim if is_refused() { result == 2 and io.printed() == "" }
+  claim if io.write_stdout failed _ { result == 3 }
+
+  // Otherwise, unless it printed its usage, all that it prints is the report on the two files.
+  claim is_refused()
+    or io.write_stdout failed _
+    or cli.read<Options> failed _
+    or any cli.read<Options>(_, _, _, _, _) returned options {
+      any read_required(list_path) returned required {
+        any read_records(survey_path) returned records {
+          list_path == options.sections.path()
+            and survey_path == options.survey.path()
+            and io.printed() == owed.text(survey.gather(required, records))
+            and result == if verdict.is_seen_and_sound(required, records) { 0 } else { 1 }
+        }
+      }
+    }
+
   options = cli.read<Options>(program) catch e { return cli.report(e) }
-  sections = survey.gather(
-    read_required(options.sections.path()),
-    read_records(options.survey.path()),
-  ) catch refused {
+  sections = {
+    required = read_required(options.sections.path())
+    records = read_records(options.survey.path())
+    proof verdict.follows_the_records(required, records)
+    survey.gather(required, records)
+  } catch refused {
     for message in refused.messages { complain(message) }
     complain("no report was written")
     return 2
   }
 
+  prove io.printed() == ""
   io.write_stdout(report.render(sections)) catch e {
     complain("the report is incomplete: {e}")
     return 3
   }
 
+  prove io.printed() == owed.text(sections)
   if verdict.decide(sections) == :clear { 0 } else { 1 }
 }

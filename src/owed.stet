@@ -5,7 +5,10 @@ part proofs/nothing_hidden
 import ./survey { Finding, Group, Record, Required, Section }
 import ./verdict
 
-pub spec fn text(sections: [Section]) -> [u8] { lines(sections).join("\n") + "\n" }
+pub spec fn text(sections: [Section]) -> [u8] {
+  opaque
+  lines(sections).join("\n") + "\n"
+}
 
 pub spec fn lines(sections: [Section]) -> [[u8]] {
   opening(sections)
