@@ -13,6 +13,9 @@ Where the spec is silent, the program takes the choice that can't give a false "
 4. **Should there be a report if a line can't be understood?** Assumed not. That line may hold a
    defect or a blocked view for any section, so every such line is quoted back to the inspector, and
    no report is written until they are mended.
+5. **May a listed name copy the report's own words?** Assumed not. The list is refused if a name is
+   `(none)` or ends in `(not on the required list)`, since the same line could then be printed under
+   Satisfactory for a section that nobody saw.
 
 ## Rules that must always hold
 1. My flue is never called clear if a required section was unseen, partly seen or not recorded.
@@ -27,8 +30,9 @@ Where the spec is silent, the program takes the choice that can't give a false "
 
 ## Other rules that a user would notice
 - Names are also matched without regard to invisible characters, or to whether an accent was typed
-  as one character or two. A required section is shown as the list spells it, and any other as its
-  first record does.
+  as one character or two. Punctuation, accents and breaks between words do count, so "Bend 15",
+  "Bend 1.5" and "Bend 1 5" are three sections.
+- A required section is shown as the list spells it, and any other as its first record does.
 - Within a group, required sections come in the list's order. Others follow, marked "not on the
   required list". All four groups are always printed.
 - A satisfactory record for a section with a defect or a blocked view is shown as overruled.

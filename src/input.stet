@@ -8,6 +8,7 @@ pub table Problem   | message: Str {
   blank_name        | "the section has no name"
   bar_in_name       | "a section's name can't contain | (the list of sections is the first file)"
   repeated_name     | "this section is already listed, and each needs a name of its own"
+  reserved_name     | "a name can't be (none), or end in (not on the required list)"
   not_a_record      | "expected SECTION | FINDING, or SECTION | FINDING | NOTE"
   unknown_finding   | "the finding must be satisfactory, defective, partly seen or inaccessible"
 }
@@ -69,7 +70,17 @@ fn parse_name(line: Str) -> Name {
 
   if not is_printable(line) { fail Problem.control_character }
   if line.has('|') { fail Problem.bar_in_name }
-  Name.parse(line) else fail Problem.blank_name
+  name = Name.parse(line) else fail Problem.blank_name
+
+  // The text is what's printed, and the key catches a name that only looks the same.
+  if is_reserved(name.text) or is_reserved(name.key) { fail Problem.reserved_name }
+  name
+}
+
+// The report has these words for an empty group and an unlisted section. A required section with
+// such a name could seem to be under Satisfactory, though nobody had seen it.
+fn is_reserved(name: Str) -> Bool {
+  name == "(none)" or name.ends_with("(not on the required list)")
 }
 
 fn parse_record(line: Str) -> Record {

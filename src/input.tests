@@ -23,6 +23,11 @@ test "every bad line of a list is reported" {
     == [(3, :bar_in_name), (4, :repeated_name), (5, :blank_name), (6, :control_character)]
 }
 
+test "a listed name can't copy the report's own words, but may have other brackets" {
+  reserved = each("(none)", "(None)\u{200b}", "Cowl  (not on the required list) ")
+  expect list_problems("None\nCowl (none fitted)\n{reserved}") == [(3, :reserved_name)]
+}
+
 test "a record has a section, a finding and perhaps a note" {
   text = """
     Hearth|satisfactory

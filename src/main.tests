@@ -56,6 +56,15 @@ test "an empty list of sections is refused, and not called clear" with scenarios
   })
 }
 
+test "an unseen section can't share its title with a satisfactory one" with scenarios {
+  pasted = "Cowl (not on the required list)"
+  with_files(pasted, "{pasted} | inaccessible\nCowl | satisfactory", () => {
+    expect run_command("sections survey") == refused([
+      "sections:1: a name can't be (none), or end in (not on the required list): \"{pasted}\"",
+    ])
+  })
+}
+
 test "files in the wrong order are refused" with scenarios {
   with_files("Loft\n", "Loft | defective\n", () => {
     expect run_command("survey sections") == refused([
