@@ -21,12 +21,12 @@ pub data BadLines { lines: List<BadLine> }
 // Reads the list of required sections, which has a name on each line.
 pub fn parse_names(text: Str) -> List<Name> {
   claim if succeeds { are_names_in(text.lines(), result) }
-  claim if succeeds { result.all_distinct(name => name.key) }
+  claim if succeeds { is_fit_list(result) }
 
   var listed = List<Name>(), keys = Set<Text>(), bad_lines = List<BadLine>()
   for index, line in text.lines() {
     invariant if bad_lines.is_empty() { are_names_in(text.lines()[..index], listed) }
-    invariant listed.all_distinct(name => name.key) and every name in listed { keys.has(name.key) }
+    invariant is_fit_list(listed) and every name in listed { keys.has(name.key) }
 
     if is_blank(line) { continue }
     {
@@ -47,11 +47,13 @@ pub fn parse_names(text: Str) -> List<Name> {
 // Reads the survey, which has a record on each line.
 pub fn parse_records(text: Str) -> List<Record> {
   claim if succeeds { are_records_in(text.lines(), result) }
+  claim if succeeds { is_fit_survey(result) }
   claim succeeds == every line in text.lines() { not is_written(line) or is_well_formed(line) }
 
   var records = List<Record>(), bad_lines = List<BadLine>()
   for index, line in text.lines() {
     invariant if bad_lines.is_empty() { are_records_in(text.lines()[..index], records) }
+    invariant is_fit_survey(records)
     invariant bad_lines.is_empty()
       == every done in text.lines()[..index] { not is_written(done) or is_well_formed(done) }
 
@@ -66,7 +68,7 @@ pub fn parse_records(text: Str) -> List<Record> {
 }
 
 fn parse_name(line: Str) -> Name {
-  claim if succeeds { is_name_in(line, result) }
+  claim if succeeds { is_name_in(line, result) and is_listable(result) }
 
   if not is_printable(line) { fail Problem.control_character }
   if line.has('|') { fail Problem.bar_in_name }
@@ -84,7 +86,7 @@ fn is_reserved(name: Str) -> Bool {
 }
 
 fn parse_record(line: Str) -> Record {
-  claim if succeeds { is_record_in(line, result) }
+  claim if succeeds { is_record_in(line, result) and is_fit_record(result) }
   claim succeeds == is_well_formed(line)
 
   if not is_printable(line) { fail Problem.control_character }
@@ -171,4 +173,24 @@ spec fn says(field: Str, finding: Finding) -> Bool {
     :partly_seen => words == "partly seen"
     :inaccessible => words == "inaccessible"
   }
+}
+
+// What the report needs of the names, if a reader is to tell its sections apart.
+pub spec fn is_fit_list(listed: [Name]) -> Bool {
+  listed.all_distinct(name => name.key) and listed.all(is_listable)
+}
+
+pub spec fn is_listable(name: Name) -> Bool {
+  opaque
+  names.is_keyed(name)
+    and name.text != "(none)"
+    and not name.text.ends_with("(not on the required list)")
+}
+
+// And what it needs of the records.
+pub spec fn is_fit_survey(records: [Record]) -> Bool { records.all(is_fit_record) }
+
+spec fn is_fit_record(record: Record) -> Bool {
+  opaque
+  names.is_keyed(record.section) and names.is_tidy(record.note)
 }

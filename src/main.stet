@@ -33,7 +33,7 @@ fn read_required(path: Path) -> Required {
     }
   }
 
-  claim if succeeds { result.all_distinct(name => name.key) }
+  claim if succeeds { input.is_fit_list(result) }
 
   listed = input.parse_names(read(path)) catch BadLines(bad) { fail refusal(path, bad) }
   Required.of(listed) else fail Refusal { messages: ["{path.display()}: no sections are listed"] }
@@ -46,6 +46,7 @@ fn read_records(path: Path) -> List<Record> {
     }
   }
 
+  claim if succeeds { input.is_fit_survey(result) }
   claim if fails { io.read_text failed _ or input.parse_records failed _ }
 
   input.parse_records(read(path)) catch BadLines(bad) { fail refusal(path, bad) }
@@ -96,7 +97,11 @@ fn main() -> u8 {
     required = read_required(options.sections.path())
     records = read_records(options.survey.path())
     proof verdict.follows_the_records(required, records)
-    survey.gather(required, records)
+    gathered = survey.gather(required, records)
+
+    // No claim here needs this lemma. Using it proves that it applies to every report.
+    proof owed.misplaces_nothing(required, records, gathered)
+    gathered
   } catch refused {
     for message in refused.messages { complain(message) }
     complain("no report was written")

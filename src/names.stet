@@ -3,20 +3,23 @@ import unicode
 
 // Two names mean the same section if they have the same key.
 pub type Name { pub readonly text: Text, pub readonly key: Text }
+  claim is_tidy(@text)
 
 // Returns none if there's nothing to see in `typed`.
 //
 // The key ignores case, spacing and invisible characters. Otherwise two names could look the same
 // in a report, with one under Satisfactory and the other under Inaccessible.
 pub fn Name.parse(typed: Str) -> Name? {
-  claim (result is none) == key_owed(typed).is_empty()
-  claim if result is some(name) {
-    name.text == single_spaced(typed) and name.key == key_owed(typed)
-  }
+  claim (result is none) == key_owed(single_spaced(typed)).is_empty()
+  claim if result is some(name) { name.text == single_spaced(typed) and is_keyed(name) }
 
-  key = unicode.name_key(single_spaced(visible_part(typed)))
-  if key.is_empty() { none } else { Name { text: single_spaced(typed), key } }
+  text = single_spaced(typed)
+  key = unicode.name_key(single_spaced(visible_part(text)))
+  if key.is_empty() { none } else { Name { text, key } }
 }
+
+// The key comes from the text, so two names that are printed alike mean the same section.
+pub spec fn is_keyed(name: Name) -> Bool { name.key == key_owed(name.text) }
 
 // All that a key may ignore: invisible characters, extra spaces, and what Unicode's canonical
 // caseless matching does. If it ignored more, a record for "Bend 15" could clear "Bend 1.5".
@@ -45,12 +48,15 @@ pub fn single_spaced(text: Str) -> Text {
   // Nothing but whitespace is lost or added.
   claim without_spaces(chars_of(result)) == without_spaces(chars_of(text))
 
+  claim is_tidy(result)
+
   // This doesn't call `unicode.words`, since a proof can't tell what's in those.
   var spaced = "", follows_space = false
   spec var done: List<Char> = []
   for char in text.chars {
     invariant done + chars_of(_rest) == chars_of(text)
     invariant chars_of(spaced) == respaced(done)
+    invariant is_tidy(spaced)
     invariant follows_space == (done.last() is some(last) and last.is_space())
 
     if not char.is_space() {
@@ -64,6 +70,9 @@ pub fn single_spaced(text: Str) -> Text {
 
   spaced
 }
+
+// Such a text can't start a line of its own in the report, or add to a line's indent.
+pub spec fn is_tidy(text: [u8]) -> Bool { not text.has('\n') and text.first() != ' ' }
 
 spec fn chars_of(text: Str) -> [Char] { text.chars.remaining() }
 

@@ -1,7 +1,9 @@
 // The report that the homeowner is owed, line for line. Only claims use it. It deliberately shares
 // no words or rules with report.stet and verdict.stet, so that one slip can't change both.
-part proofs/nothing_hidden
+part proofs/nothing_hidden, proofs/nothing_misplaced
 
+import ./input
+import ./names { Name }
 import ./survey { Finding, Group, Record, Required, Section }
 import ./verdict
 
@@ -11,6 +13,7 @@ pub spec fn text(sections: [Section]) -> [u8] {
 }
 
 pub spec fn lines(sections: [Section]) -> [[u8]] {
+  opaque
   opening(sections)
     + reasons(sections)
     + group(sections, :defective)
@@ -49,8 +52,12 @@ spec fn naming(reason: [u8], sections: [Section]) -> [[u8]] {
 }
 
 pub spec fn group(sections: [Section], which: Group) -> [[u8]] {
+  ["", heading(which)] + listing(sections, which)
+}
+
+spec fn listing(sections: [Section], which: Group) -> [[u8]] {
   members = sections.filter(section => belongs(section, which))
-  ["", heading(which)] + if members.size == 0 { ["  (none)"] } else { members.flat_map(entry) }
+  if members.size == 0 { ["  (none)"] } else { members.flat_map(entry) }
 }
 
 pub spec fn heading(which: Group) -> [u8] {

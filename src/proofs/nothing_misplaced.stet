@@ -1,0 +1,198 @@
+// Reads the report as the homeowner does, by its headings, and shows that no section's name is
+// found in the wrong group, or twice.
+part of owed
+
+pub proof fn misplaces_nothing(required: Required, records: [Record], sections: [Section]) {
+  require input.is_fit_list(required), input.is_fit_survey(records)
+  require sections == survey.gather(required, records)
+
+  // No name or note can start a line of its own, such as a heading or a second verdict.
+  claim text(sections).parts('\n') == lines(sections) + [""]
+
+  // Each section is named once under its own group's heading, and under no other.
+  claim every section in sections {
+    every which: Group {
+      under(lines(sections), heading(which)).count_of("  " + title(section))
+        == if section.group() == which { 1 } else { 0 }
+    }
+  }
+
+  // A required name is only found under Satisfactory if all of that section was seen, and is sound.
+  claim every name in required {
+    if under(lines(sections), heading(:satisfactory)).has("  {name.text}") {
+      own = records.filter(record => record.section.key == name.key)
+      own.size > 0 and own.all(record => record.finding == :satisfactory)
+    }
+  }
+
+  prove every section in sections {
+    every record in section.records { records.has(record) }
+  }
+
+  no_line_is_forged(sections)
+  titles_are_distinct(required, records, sections)
+  prove every section in sections {
+    every which: Group {
+      under(lines(sections), heading(which)).count_of("  " + title(section))
+        == if section.group() == which { 1 } else { 0 }
+    }
+  } by {
+    under_heading(sections, which)
+    count_in_listing(sections, section, which)
+  }
+
+  prove every section in sections {
+    if under(lines(sections), heading(:satisfactory)).has("  " + title(section)) {
+      section.group() == :satisfactory
+    }
+  } by {
+    count_of_positive(under(lines(sections), heading(:satisfactory)), "  " + title(section))
+  }
+}
+
+// The last line that isn't indented.
+spec fn last_heading(report: [[u8]]) -> [u8] {
+  last = report.last() else return []
+  if is_indented(last) { last_heading(report[..report.size - 1]) } else { last }
+}
+
+// The indented lines that come under this heading, wherever in the report it is.
+spec fn under(report: [[u8]], wanted: [u8]) -> [[u8]] {
+  last = report.last() else return []
+  earlier = report[..report.size - 1]
+  under(earlier, wanted)
+    + if is_indented(last) and last_heading(earlier) == wanted { [last] } else { [] }
+}
+
+spec fn is_indented(line: [u8]) -> Bool { line.size > 0 and line[0] == ' ' }
+
+// A blank line, a heading and its indented lines add to that heading, and to no other.
+proof fn under_block(earlier: [[u8]], head: [u8], body: [[u8]], wanted: [u8]) {
+  require not is_indented(head), body.all(is_indented)
+  decreases body.size
+  claim last_heading(earlier + ["", head] + body) == head
+  claim under(earlier + ["", head] + body, wanted)
+    == under(earlier, wanted) + if head == wanted { body } else { [] }
+
+  if body.size > 0 { under_block(earlier, head, body[..body.size - 1], wanted) }
+}
+
+// The reader finds a group's listing under its heading, and nothing else.
+proof fn under_heading(sections: [Section], which: Group) {
+  claim under(lines(sections), heading(which)) == listing(sections, which)
+
+  wanted = heading(which)
+  top: [[u8]] = ["FLUE INSPECTION REPORT", "", verdict_line(sections)]
+  prove under(top, wanted) == [] by { unfold under(top, wanted) 4 }
+  under_block(top, "Reasons:", reasons(sections), wanted)
+  to_reasons = opening(sections) + reasons(sections)
+  prove under(to_reasons, wanted) == []
+  under_group(to_reasons, sections, :defective, which)
+  to_defective = to_reasons + group(sections, :defective)
+  under_group(to_defective, sections, :inaccessible, which)
+  to_inaccessible = to_defective + group(sections, :inaccessible)
+  under_group(to_inaccessible, sections, :unrecorded, which)
+  under_group(to_inaccessible + group(sections, :unrecorded), sections, :satisfactory, which)
+}
+
+proof fn under_group(earlier: [[u8]], sections: [Section], added: Group, which: Group) {
+  claim under(earlier + group(sections, added), heading(which))
+    == under(earlier, heading(which)) + if added == which { listing(sections, which) } else { [] }
+
+  prove every section in sections { entry(section).all(is_indented) }
+
+  under_block(earlier, heading(added), listing(sections, added), heading(which))
+}
+
+// Whether a reader could tell each section's title from every other line of a group.
+spec fn has_distinct_titles(sections: [Section]) -> Bool {
+  sections.all_distinct(title) and every section in sections { is_title(title(section)) }
+}
+
+spec fn is_title(words: [u8]) -> Bool { words != "(none)" and not words.starts_with("  ") }
+
+// The lines under a title are indented further, so none of them can pass for one.
+proof fn count_in_entry(section: Section, words: [u8]) {
+  require is_title(words)
+  claim entry(section).count_of("  " + words) == if title(section) == words { 1 } else { 0 }
+
+  details = entry(section)[1..]
+  prove every line in details { line.starts_with("    ") }
+  prove not details.has("  " + words)
+  prove entry(section) == ["  " + title(section)] + details
+}
+
+proof fn count_in_entries(members: [Section], words: [u8]) {
+  require is_title(words)
+  claim members.flat_map(entry).count_of("  " + words)
+    == members.count(member => title(member) == words)
+
+  if members.last() is some(last) {
+    count_in_entries(members[..members.size - 1], words)
+    count_in_entry(last, words)
+  }
+}
+
+proof fn count_in_listing(sections: [Section], section: Section, which: Group) {
+  require has_distinct_titles(sections), sections.has(section)
+  claim listing(sections, which).count_of("  " + title(section))
+    == if belongs(section, which) { 1 } else { 0 }
+
+  members = sections.filter(member => belongs(member, which))
+  count_in_entries(members, title(section))
+  prove members.count(member => title(member) == title(section))
+    == if belongs(section, which) { 1 } else { 0 }
+}
+
+proof fn titles_are_distinct(required: Required, records: [Record], sections: [Section]) {
+  require sections == survey.gather(required, records)
+  require input.is_fit_list(required), input.is_fit_survey(records)
+  claim has_distinct_titles(sections)
+
+  prove every section in sections { is_well_named(section) }
+  prove every one in sections {
+    every other in sections {
+      if title(one) == title(other) { one.name.key == other.name.key }
+    }
+  } by {
+    same_title(one, other)
+  }
+}
+
+spec fn is_well_named(section: Section) -> Bool {
+  names.is_keyed(section.name) and (not section.is_required or input.is_listable(section.name))
+}
+
+// This would be false if a listed name could end in the words that mark an unlisted one.
+proof fn same_title(one: Section, other: Section) {
+  require is_well_named(one), is_well_named(other), title(one) == title(other)
+  claim one.name.key == other.name.key
+
+  prove one.is_required == other.is_required
+  prove one.name.text == other.name.text
+}
+
+proof fn lines_read_back(report: [[u8]]) {
+  require report.size > 0, every line in report { not line.has('\n') }
+  claim report.join("\n").parts('\n') == report
+
+  earlier = report[..report.size - 1]
+  if earlier.size > 0 { lines_read_back(earlier) }
+  parts_join(earlier.join("\n"), '\n', report[report.size - 1])
+}
+
+proof fn no_line_is_forged(sections: [Section]) {
+  require every section in sections {
+    every record in section.records { names.is_tidy(record.note) }
+  }
+
+  claim text(sections).parts('\n') == lines(sections) + [""]
+
+  prove every section in sections { entry(section).all(line => not line.has('\n')) }
+  prove every which: Group { group(sections, which).all(line => not line.has('\n')) }
+  prove reasons(sections).all(line => not line.has('\n'))
+  prove opening(sections).all(line => not line.has('\n'))
+
+  lines_read_back(lines(sections))
+  parts_join(lines(sections).join("\n"), '\n', "")
+}
