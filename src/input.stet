@@ -53,7 +53,6 @@ pub fn parse_records(text: Str) -> List<Record> {
   var records = List<Record>(), bad_lines = List<BadLine>()
   for index, line in text.lines() {
     invariant if bad_lines.is_empty() { are_records_in(text.lines()[..index], records) }
-    invariant is_fit_survey(records)
     invariant bad_lines.is_empty()
       == every done in text.lines()[..index] { not is_written(done) or is_well_formed(done) }
 

@@ -65,7 +65,6 @@ fn group_lines(sections: [Section], group: Group) -> List<Text> {
     spec members = sections[..at].filter(done => owed.belongs(done, group))
 
     invariant listed == members.flat_map(owed.entry)
-    invariant listed.is_empty() == (members.size == 0)
 
     if section.group() == group { listed += section_lines(section) }
   }

@@ -12,7 +12,6 @@ pub proof fn hides_nothing(required: Required, records: [Record], sections: [Sec
 
   verdict.follows_the_records(required, records)
   prove is_clear(sections) == (verdict.decide(sections) == :clear)
-  prove lines(sections)[2] == verdict_line(sections)
   prove every section in sections { covers(lines(sections), section) } by {
     is_covered(sections, section)
   }

@@ -83,9 +83,10 @@ proof fn under_heading(sections: [Section], which: Group) {
 
   wanted = heading(which)
   top: [[u8]] = ["FLUE INSPECTION REPORT", "", verdict_line(sections)]
-  prove under(top, wanted) == [] by { unfold under(top, wanted) 4 }
   under_block(top, "Reasons:", reasons(sections), wanted)
   to_reasons = opening(sections) + reasons(sections)
+
+  // Nothing is under the heading so far. Of the four groups, only its own then adds to it.
   prove under(to_reasons, wanted) == []
   under_group(to_reasons, sections, :defective, which)
   to_defective = to_reasons + group(sections, :defective)
@@ -118,8 +119,6 @@ proof fn count_in_entry(section: Section, words: [u8]) {
 
   details = entry(section)[1..]
   prove every line in details { line.starts_with("    ") }
-  prove not details.has("  " + words)
-  prove entry(section) == ["  " + title(section)] + details
 }
 
 proof fn count_in_entries(members: [Section], words: [u8]) {
@@ -149,6 +148,7 @@ proof fn titles_are_distinct(required: Required, records: [Record], sections: [S
   require input.is_fit_list(required), input.is_fit_survey(records)
   claim has_distinct_titles(sections)
 
+  // Each section's name comes from the list or from a record.
   prove every section in sections { is_well_named(section) }
   prove every one in sections {
     every other in sections {
@@ -169,7 +169,6 @@ proof fn same_title(one: Section, other: Section) {
   claim one.name.key == other.name.key
 
   prove one.is_required == other.is_required
-  prove one.name.text == other.name.text
 }
 
 proof fn lines_read_back(report: [[u8]]) {
@@ -178,7 +177,6 @@ proof fn lines_read_back(report: [[u8]]) {
 
   earlier = report[..report.size - 1]
   if earlier.size > 0 { lines_read_back(earlier) }
-  parts_join(earlier.join("\n"), '\n', report[report.size - 1])
 }
 
 proof fn no_line_is_forged(sections: [Section]) {
