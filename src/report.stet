@@ -1,6 +1,6 @@
 // Words and lays out the homeowner's report.
 import ./owed
-import ./survey { Group, Record, Required, Section }
+import ./survey { Group, Record, Section }
 import ./verdict { Concern, Verdict }
 
 pub fn render(sections: [Section]) -> Text {
