@@ -41,6 +41,19 @@ test "a record doesn't clear a section whose name is only like its own" with sce
   })
 }
 
+test "invisible characters can't indent a name, or pass for a note" with scenarios {
+  records = "Hearth | defective | \u{200b}\nLoft | defective | cracked"
+  with_files("Hearth\n\u{feff} \u{200b} Loft", records, () => {
+    expect run_command("sections survey").stdout.split_text("\n\n").get(3) == """
+      DEFECTIVE - a fault was found
+        Hearth
+          Defect: no details were noted
+        Loft
+          Defect: cracked
+      """
+  })
+}
+
 test "each bad line is quoted, and there's no report" with scenarios {
   with_files("Loft\n", "Loft | satisfactory\nLoft | defectve | cracked\nPot\u{1b}[2J\n", () => {
     expect run_command("sections survey") == refused([
