@@ -48,6 +48,10 @@ pub fn single_spaced(text: Str) -> Text {
   // Nothing but whitespace is lost or added.
   claim without_spaces(chars_of(result)) == without_spaces(chars_of(text))
 
+  // The reader sees single spacing, and a text that shows nothing is empty.
+  claim without_invisibles(chars_of(result)) == respaced(without_invisibles(chars_of(text)))
+  claim result.is_empty() == (without_invisibles(chars_of(result)).size == 0)
+
   claim is_tidy(result)
 
   // This doesn't call `unicode.words`, since a proof can't tell what's in those.

@@ -10,6 +10,14 @@ test "single spacing agrees with the library's words" (parts: List<Text>) {
   expect single_spaced(text) == unicode.words(text).join(" ")
 }
 
+test "invisible characters never add to the spacing, and a word keeps those that it has inside" {
+  var text = ""
+  for _ in 0..5 { text += each("", "a", " ", "\u{200c}", "\u{feff}") }
+
+  words = unicode.words(text).filter_map(word => word.find('a').map(start => word[start..]))
+  expect single_spaced(text) == words.join(" ")
+}
+
 fn key_of(typed: Str) -> Text { Name.parse(typed)?.key else panic("the name isn't blank") }
 
 fn are_all_apart(names: [Str]) -> Bool { Set.of(names.map(key_of)).size == names.size }
