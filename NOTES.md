@@ -40,4 +40,5 @@ Where the spec is silent, the program takes the choice that can't give a false "
 - A survey with no records is valid, and leaves every section unrecorded.
 - A line with a control character other than a tab, or with a text direction mark, is refused.
 - If the list of sections is refused, the survey isn't read, so its mistakes show on the next run.
-- Runs of spaces in a name or a note become one space. Long lines aren't wrapped.
+- Runs of spaces in a name or a note become one space, and invisible characters are dropped from the
+  start of each word. Long lines aren't wrapped.

@@ -41,38 +41,65 @@ fn visible_part(text: Str) -> Text {
   visible
 }
 
-// Trims the text, and leaves one plain space between its words.
+// Trims the text, and leaves one plain space between its words. A word starts with something that
+// can be seen. It keeps any invisible characters after that, as Persian and emoji need them.
 pub fn single_spaced(text: Str) -> Text {
-  claim chars_of(result) == respaced(chars_of(text))
-
-  // Nothing but whitespace is lost or added.
-  claim without_spaces(chars_of(result)) == without_spaces(chars_of(text))
-
   // The reader sees single spacing, and a text that shows nothing is empty.
   claim without_invisibles(chars_of(result)) == respaced(without_invisibles(chars_of(text)))
   claim result.is_empty() == (without_invisibles(chars_of(result)).size == 0)
 
+  // Invisible characters are only lost where a word would start with one.
+  claim if has_visible_starts(chars_of(text)) { chars_of(result) == respaced(chars_of(text)) }
+
   claim is_tidy(result)
 
   // This doesn't call `unicode.words`, since a proof can't tell what's in those.
-  var spaced = "", follows_space = false
+  var spaced = "", is_in_word = false
   spec var done: List<Char> = []
   for char in text.chars {
-    invariant done + chars_of(_rest) == chars_of(text)
-    invariant chars_of(spaced) == respaced(done)
-    invariant is_tidy(spaced)
-    invariant follows_space == (done.last() is some(last) and last.is_space())
+    spec seen = without_invisibles(done)
 
-    if not char.is_space() {
-      if follows_space and not spaced.is_empty() { spaced.push_char(' ') }
-      spaced.push_char(char)
+    invariant done + chars_of(_rest) == chars_of(text)
+    invariant without_invisibles(chars_of(spaced)) == respaced(seen)
+    invariant spaced.is_empty() == (respaced(seen).size == 0)
+    invariant is_in_word == (seen.last() is some(last) and not last.is_space())
+    invariant if is_in_word { not spaced.is_empty() }
+    invariant if has_visible_starts(done) {
+      chars_of(spaced) == respaced(done)
+        and is_in_word == (done.last() is some(last) and not last.is_space())
     }
 
-    follows_space = char.is_space()
+    invariant is_tidy(spaced)
+
+    if char.is_space() {
+      is_in_word = false
+    } else if is_in_word {
+      spaced.push_char(char)
+    } else if not unicode.is_default_ignorable(char) {
+      prove not unicode.is_default_ignorable(' ')
+      if not spaced.is_empty() { spaced.push_char(' ') }
+      prove without_invisibles(chars_of(spaced))
+        == if respaced(seen).size > 0 { respaced(seen) + [' '] } else { [] }
+      spaced.push_char(char)
+      prove without_invisibles(chars_of(spaced))
+        == if respaced(seen).size > 0 { respaced(seen) + [' ', char] } else { [char] }
+      is_in_word = true
+    }
+
+    prove without_invisibles(done + [char])
+      == if unicode.is_default_ignorable(char) { seen } else { seen + [char] }
+    prove without_invisibles(chars_of(spaced))
+      == if unicode.is_default_ignorable(char) { respaced(seen) } else { respaced(seen + [char]) }
     spec done += [char]
   }
 
   spaced
+}
+
+spec fn has_visible_starts(chars: [Char]) -> Bool {
+  every at, char in chars {
+    if unicode.is_default_ignorable(char) { at > 0 and not chars[at - 1].is_space() }
+  }
 }
 
 // Such a text can't start a line of its own in the report, or add to a line's indent.

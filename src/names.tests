@@ -7,7 +7,9 @@ test single_spaced {
 
 test "single spacing agrees with the library's words" (parts: List<Text>) {
   text = parts.join(each("", " ", "\t\u{a0}"))
-  expect single_spaced(text) == unicode.words(text).join(" ")
+  words = unicode.words(text)
+    .map(word => unicode.split_prefix_where(word, unicode.is_default_ignorable).1)
+  expect single_spaced(text) == words.filter(word => not word.is_empty()).join(" ")
 }
 
 test "invisible characters never add to the spacing, and a word keeps those that it has inside" {
