@@ -63,6 +63,15 @@ test "each bad line is quoted, and there's no report" with scenarios {
   })
 }
 
+test "a refusal shows where an invisible character is" with scenarios {
+  with_files("Loft\n", "Loft | satisfactory\u{200b}\n\u{feff}\n", () => {
+    expect run_command("sections survey") == refused([
+      "survey:1: the finding must be satisfactory, defective, partly seen or inaccessible: \"Loft | satisfactory\u{fffd}\"",
+      "survey:2: expected SECTION | FINDING, or SECTION | FINDING | NOTE: \"\u{fffd}\"",
+    ])
+  })
+}
+
 test "an empty list of sections is refused, and not called clear" with scenarios {
   with_files(each("", "\n \n", "\u{feff}"), each("", "Loft | satisfactory"), () => {
     expect run_command("sections survey") == refused(["sections: no sections are listed"])
