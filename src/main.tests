@@ -1,4 +1,5 @@
 // These tests run the real main on a simulated machine.
+import unicode
 import server/scenarios { CommandResult, run_command, start_command, write_file }
 import ./model { Entry, Place, Seen, Visit }
 
@@ -70,6 +71,31 @@ test "a refusal shows where an invisible character is" with scenarios {
       "survey:2: expected SECTION | FINDING, or SECTION | FINDING | NOTE: \"\u{fffd}\"",
     ])
   })
+}
+
+// Returns the survey's one line as a reader would see it in the refusal, or none if it's accepted.
+fn seen_in_refusal(line: Str) -> Text? {
+  _ = input.parse_records("\n{line}") catch bad {
+    quoted = refusal("survey", bad).messages[0].cut('"').1 else panic("the line is quoted")
+    shown = unicode.split_where(quoted.trim_suffix("\""), unicode.is_default_ignorable)
+    return shown.join("")
+  }
+
+  none
+}
+
+test "a refused line never looks like one that would be accepted" {
+  (start, end) = each(("", ""), ("Loft | satis", "factory"), ("Loft | defective | cracked", "."))
+  for code in 0..=0xe_0fff {
+    char = Char.of(u32(code)) else continue
+    if char == '\n' { continue }
+    if not (unicode.is_default_ignorable(char) or char.is_unsafe_to_print() or char.is_space()) {
+      continue
+    }
+
+    seen = seen_in_refusal("{start}{char}{end}") else continue
+    expect input.parse_records(seen) fails BadLines { .. }
+  }
 }
 
 test "an empty list of sections is refused, and not called clear" with scenarios {
