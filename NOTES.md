@@ -38,7 +38,9 @@ Where the spec is silent, the program takes the choice that can't give a false "
 - A satisfactory record for a section with a defect or a blocked view is shown as overruled.
 - A defect or a blocked view needs no note. The report then says that none was made.
 - A survey with no records is valid, and leaves every section unrecorded.
-- A line with a control character other than a tab, or with a text direction mark, is refused.
+- A line with a control character other than a tab, or with a text direction mark, is refused,
+  unless it's all whitespace.
+- A refused line is quoted with U+FFFD (�) in place of each control or invisible character.
 - If the list of sections is refused, the survey isn't read, so its mistakes show on the next run.
 - Runs of spaces in a name or a note become one space, and invisible characters are dropped from the
   start of each word. Long lines aren't wrapped.

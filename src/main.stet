@@ -4,6 +4,7 @@
 import cli
 import io
 import printf
+import unicode
 import ./input { BadLines }
 import ./owed
 import ./report
@@ -58,11 +59,16 @@ fn read(path: Path) -> Text {
 
 fn refusal(path: Path, bad: BadLines) -> Refusal {
   messages = bad.lines.map(line => {
-    quoted = printf.replace_control_chars(line.text.replace("\t", " "))
-    "{path.display()}:{line.number}: {line.problem.message}: \"{quoted}\""
+    "{path.display()}:{line.number}: {line.problem.message}: \"{revealed(line.text)}\""
   })
 
   Refusal { messages }
+}
+
+// Marks each character that can't be seen, since it may be all that's wrong with the line.
+fn revealed(line: Str) -> Text {
+  marked = unicode.split_where(line, unicode.is_default_ignorable).join("\u{fffd}")
+  printf.replace_control_chars(marked.replace("\t", " "))
 }
 
 fn complain(message: Str) { io.print_error("{program}: {message}") }

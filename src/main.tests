@@ -1,5 +1,4 @@
 // These tests run the real main on a simulated machine.
-import unicode
 import server/scenarios { CommandResult, run_command, start_command, write_file }
 import ./model { Entry, Place, Seen, Visit }
 
@@ -84,7 +83,7 @@ fn seen_in_refusal(line: Str) -> Text? {
   none
 }
 
-test "a refused line never looks like one that would be accepted" {
+test "a refused line's fault is marked, or can be seen without a mark" {
   (start, end) = each(("", ""), ("Loft | satis", "factory"), ("Loft | defective | cracked", "."))
   for code in 0..=0xe_0fff {
     char = Char.of(u32(code)) else continue
@@ -94,7 +93,8 @@ test "a refused line never looks like one that would be accepted" {
     }
 
     seen = seen_in_refusal("{start}{char}{end}") else continue
-    expect input.parse_records(seen) fails BadLines { .. }
+    is_marked = seen == "{start}\u{fffd}{end}"
+    if not is_marked { expect input.parse_records(seen) fails BadLines { .. } }
   }
 }
 
