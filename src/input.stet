@@ -22,11 +22,22 @@ pub data BadLines { lines: List<BadLine> }
 pub fn parse_names(text: Str) -> List<Name> {
   claim if succeeds { are_names_in(text.lines(), result) }
   claim if succeeds { is_fit_list(result) }
+  claim succeeds == is_valid_list(text.lines())
 
   var listed = List<Name>(), keys = Set<Text>(), bad_lines = List<BadLine>()
   for index, line in text.lines() {
     invariant if bad_lines.is_empty() { are_names_in(text.lines()[..index], listed) }
     invariant is_fit_list(listed) and every name in listed { keys.has(name.key) }
+    invariant bad_lines.is_empty() == is_valid_list(text.lines()[..index])
+    invariant if bad_lines.is_empty() {
+      every done in text.lines()[..index] {
+        if is_written(done) and key_in(done) is some(key) { keys.has(key) }
+      }
+    }
+
+    invariant every key in keys {
+      any done in text.lines()[..index] { is_written(done) and key_in(done) == key }
+    }
 
     if is_blank(line) { continue }
     {
@@ -68,6 +79,7 @@ pub fn parse_records(text: Str) -> List<Record> {
 
 fn parse_name(line: Str) -> Name {
   claim if succeeds { is_name_in(line, result) and is_listable(result) }
+  claim succeeds == is_valid_name(line)
 
   if not is_printable(line) { fail Problem.control_character }
   if line.has('|') { fail Problem.bar_in_name }
@@ -156,12 +168,37 @@ spec fn is_record_in(line: Str, record: Record) -> Bool {
 spec fn is_well_formed(line: Str) -> Bool {
   opaque
   fields = line.split('|').list()
-  (every char in line.chars {
-    if char.is_unsafe_to_print() { char == '\t' }
-  })
+  is_safe_text(line)
     and 2 <= fields.size <= 3
     and Name.parse(fields[0]) is not none
     and any finding in Finding.all { says(fields[1], finding) }
+}
+
+// Whether each line that isn't blank is a valid name, and no two name the same section.
+spec fn is_valid_list(lines: [Str]) -> Bool {
+  every at, line in lines {
+    if is_written(line) {
+      is_valid_name(line) and every earlier in lines[..at] {
+        not is_written(earlier) or key_in(earlier) != key_in(line)
+      }
+    }
+  }
+}
+
+spec fn key_in(line: Str) -> [u8]? { Name.parse(line)?.key }
+
+spec fn is_valid_name(line: Str) -> Bool {
+  opaque
+  name = Name.parse(line) else return false
+  is_safe_text(line) and not line.has('|') and every spelling in [name.text.bytes, name.key.bytes] {
+    spelling != "(none)" and not spelling.ends_with("(not on the required list)")
+  }
+}
+
+spec fn is_safe_text(line: Str) -> Bool {
+  every char in line.chars {
+    if char.is_unsafe_to_print() { char == '\t' }
+  }
 }
 
 spec fn says(field: Str, finding: Finding) -> Bool {

@@ -35,6 +35,11 @@ fn read_required(path: Path) -> Required {
   }
 
   claim if succeeds { input.is_fit_list(result) }
+  claim if fails {
+    io.read_text failed _
+      or input.parse_names failed _
+      or any input.parse_names(_) returned none_listed { none_listed.is_empty() }
+  }
 
   listed = input.parse_names(read(path)) catch BadLines(bad) { fail refusal(path, bad) }
   Required.of(listed) else fail Refusal { messages: ["{path.display()}: no sections are listed"] }
