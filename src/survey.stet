@@ -56,6 +56,9 @@ pub fn gather(required: [Name], records: [Record]) -> List<Section> {
     }
   }
 
+  // The required sections come first, in the list's order.
+  claim result.size >= required.size and every at, name in required { result[at].name == name }
+
   // No section comes twice.
   claim if required.all_distinct(name => name.key) {
     result.all_distinct(section => section.name.key)
