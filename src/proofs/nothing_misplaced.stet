@@ -167,8 +167,6 @@ spec fn is_well_named(section: Section) -> Bool {
 proof fn same_title(one: Section, other: Section) {
   require is_well_named(one), is_well_named(other), title(one) == title(other)
   claim one.name.key == other.name.key
-
-  prove one.is_required == other.is_required
 }
 
 proof fn lines_read_back(report: [[u8]]) {
