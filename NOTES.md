@@ -1,7 +1,8 @@
 # Notes
 
 ## Open questions about the spec
-Where the spec is silent, the program takes the choice that can't give a false "clear".
+In the first five, the program takes the choice that can't give a false "clear". In the last three,
+it trusts the files as they're typed, so a slip in them can mislead the homeowner.
 
 1. **Does a return visit cancel an earlier record?** Assumed not. Records have no dates and their
    order means nothing, so a section with both an `inaccessible` and a `satisfactory` record stays
@@ -16,6 +17,19 @@ Where the spec is silent, the program takes the choice that can't give a false "
 5. **May a listed name copy the report's own words?** Assumed not. The list is refused if a name is
    `(none)` or ends in `(not on the required list)`, since the same line could then be printed under
    Satisfactory for a section that nobody saw.
+6. **Should a note that contradicts its finding stop the report?** Assumed not. So
+   `Loft | satisfactory | partly seen` gives CLEAR, with "Note: partly seen" under Loft. The program
+   could refuse a satisfactory record whose note has another finding's words. That would also refuse
+   "defective cowl replaced", and still miss "couldn't get in".
+7. **Should a file have to show that it's whole?** Assumed not. A file that's cut short at the end
+   of a line is read as complete, so losing a required name, or a section's later `defective`
+   record, can give CLEAR. The program could require a last line such as `END` in both files.
+8. **Should names be matched by how they look?** Assumed not. `Owner's loft` and `Owner’s loft` are
+   two sections, as are names with a Latin and a Cyrillic "A". So one can be under Satisfactory while
+   its twin is under Inaccessible, though the verdict is then NOT CLEAR. Conversely, a soft hyphen or
+   a Hangul filler is ignored though some screens show it, so a record that looks like "Bend 1-5" or
+   "Bend 1 5" there can clear "Bend 15". The program could refuse records for sections that aren't
+   listed, and names with those characters. That would also hold up reports that are right today.
 
 ## Rules that must always hold
 1. My flue is never called clear if a required section was unseen, partly seen or not recorded.
