@@ -76,24 +76,22 @@ pub fn single_spaced(text: Str) -> Text {
     } else if is_in_word {
       spaced.push_char(char)
     } else if not unicode.is_default_ignorable(char) {
-      prove not unicode.is_default_ignorable(' ')
+      proof word_is_seen(chars_of(spaced), char)
       if not spaced.is_empty() { spaced.push_char(' ') }
-      prove without_invisibles(chars_of(spaced))
-        == if respaced(seen).size > 0 { respaced(seen) + [' '] } else { [] }
       spaced.push_char(char)
-      prove without_invisibles(chars_of(spaced))
-        == if respaced(seen).size > 0 { respaced(seen) + [' ', char] } else { [char] }
       is_in_word = true
     }
 
-    prove without_invisibles(done + [char])
-      == if unicode.is_default_ignorable(char) { seen } else { seen + [char] }
-    prove without_invisibles(chars_of(spaced))
-      == if unicode.is_default_ignorable(char) { respaced(seen) } else { respaced(seen + [char]) }
     spec done += [char]
   }
 
   spaced
+}
+
+// A new word's first character shows, and so does the space before it.
+proof fn word_is_seen(earlier: [Char], first: Char) {
+  require not unicode.is_default_ignorable(first)
+  claim without_invisibles(earlier + [' '] + [first]) == without_invisibles(earlier) + [' ', first]
 }
 
 spec fn has_visible_starts(chars: [Char]) -> Bool {
