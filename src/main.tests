@@ -63,6 +63,65 @@ test "each bad line is quoted, and there's no report" with scenarios {
   })
 }
 
+const contradiction = "the note contradicts satisfactory by saying defective, partly seen or inaccessible, so change the finding or reword the note"
+
+test "a satisfactory record whose note gives another finding is refused" with scenarios {
+  (listed, line) = each(
+    ("Loft", "Loft | satisfactory | partly seen"),
+    ("Pot", "Pot | satisfactory | defective cowl replaced"),
+    ("Pot", "Pot | satisfactory | not defective"),
+  )
+  with_files("{listed}\n", "{line}\n", () => {
+    expect run_command("sections survey") == refused(["survey:1: {contradiction}: \"{line}\""])
+  })
+}
+
+test "a contradiction is quoted along with the survey's other bad lines" with scenarios {
+  line = "Loft | Satisfactory | upper half INACCESSIBLE, hatch locked"
+  with_files("Hearth\nLoft\n", "Hearth | ok\n{line}\n", () => {
+    expect run_command("sections survey") == refused([
+      "survey:1: the finding must be satisfactory, defective, partly seen or inaccessible: \"Hearth | ok\"",
+      "survey:2: {contradiction}: \"{line}\"",
+    ])
+  })
+}
+
+test "a note that only comes close to another finding is accepted" with scenarios {
+  records = """
+    Hearth | satisfactory | no defects; partly rebuilt, and seen from below
+    Loft | satisfactory | accessible by the hatch
+    """
+
+  with_files("Hearth\nLoft\n", records, () => {
+    result = run_command("sections survey")
+    expect (result.exit_code, result.stderr) == (0, "")
+    expect result.stdout.ends_with("""
+      SATISFACTORY - fully seen, and no fault was found
+        Hearth
+          Note: no defects; partly rebuilt, and seen from below
+        Loft
+          Note: accessible by the hatch
+
+      """)
+  })
+}
+
+test "a problem's note may use any finding's words" with scenarios {
+  records = """
+    Loft | partly seen | the upper half is inaccessible
+    Pot | defective | defective cowl, otherwise satisfactory
+    """
+
+  with_files("Loft\nPot\n", records, () => {
+    result = run_command("sections survey")
+    expect (result.exit_code, result.stderr) == (1, "")
+    expect result.stdout.contains("  Pot\n    Defect: defective cowl, otherwise satisfactory\n")
+    expect result.stdout.contains(
+      "  Loft\n    Only partly seen. What blocked the view: the upper half is inaccessible\n"
+    )
+  })
+}
+
 test "a refusal shows where an invisible character is" with scenarios {
   with_files("Loft\n", "Loft | satisfactory\u{200b}\n\u{feff}\n", () => {
     expect run_command("sections survey") == refused([
