@@ -1,5 +1,6 @@
 // Reads the two files' formats. Neither has comments, and only a blank line is ever skipped, since
 // a line that went unread could be a required section or a defect.
+import unicode
 import ./names { Name }
 import ./survey { Finding, Record }
 
@@ -58,7 +59,7 @@ pub fn parse_names(text: Str) -> List<Name> {
 // Reads the survey, which has a record on each line.
 pub fn parse_records(text: Str) -> List<Record> {
   claim if succeeds { are_records_in(text.lines(), result) }
-  claim if succeeds { is_fit_survey(result) }
+  claim if succeeds { is_fit_survey(result) and has_no_contradiction(result) }
   claim succeeds == every line in text.lines() { not is_written(line) or is_well_formed(line) }
 
   var records = List<Record>(), bad_lines = List<BadLine>()
@@ -209,6 +210,20 @@ spec fn says(field: Str, finding: Finding) -> Bool {
     :partly_seen => words == "partly seen"
     :inaccessible => words == "inaccessible"
   }
+}
+
+// Whether no record calls a section satisfactory while its note says that it isn't.
+pub spec fn has_no_contradiction(records: [Record]) -> Bool {
+  every record in records {
+    if record.finding == :satisfactory { not tells_of_problem(record.note) }
+  }
+}
+
+// The note is one that's been single-spaced, as a record's is.
+spec fn tells_of_problem(note: Str) -> Bool {
+  opaque
+  words = unicode.fold_full(names.visible_part(note))
+  words.contains("defective") or words.contains("partly seen") or words.contains("inaccessible")
 }
 
 // What the report needs of the names, if a reader is to tell its sections apart.

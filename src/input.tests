@@ -56,6 +56,41 @@ test "a note is kept as it was written, and never changes the finding" {
   expect parse_records("Loft | {words} | {note}") == [record("Loft", finding, note)]
 }
 
+// How a letter of a phrase may be typed. A space is typed in the same ways.
+type Typing = plain | capital | after_invisible | before_invisible
+
+fn retyped(phrase: Str, typings: [Typing], space: Str) -> Text {
+  var typed = ""
+  for at, char in phrase.char_list() {
+    letter = if char == ' ' { space } else { "{char}" }
+    typed += match typings.get(at) else :plain {
+      :plain => letter
+      :capital => letter.upper_ascii()
+      :after_invisible => "\u{200b}{letter}"
+      :before_invisible => "{letter}\u{ad}"
+    }
+  }
+
+  typed
+}
+
+test "another finding's words refuse a satisfactory record, however and wherever they're typed" (
+  before: Text,
+  after: Text,
+  typings: List<Typing>,
+) {
+  phrase = each("defective", "partly seen", "inaccessible")
+  typed = before + retyped(phrase, typings, each(" ", "\t\u{a0}", " \u{feff} ")) + after
+  note = unicode
+    .split_where(typed, char => char == '|' or char.is_unsafe_to_print() and char != '\t')
+    .join("")
+
+  expect parse_records("Loft | satisfactory | {note}") fails BadLines { .. }
+  expect parse_records(
+    "Loft | {each("defective", "partly seen", "inaccessible")} | {note}"
+  ) succeeds
+}
+
 test "a survey may have no records" { expect parse_records(each("", "\n \n")).is_empty() }
 
 test "every bad line of a survey is reported" {

@@ -52,7 +52,10 @@ fn read_records(path: Path) -> List<Record> {
     }
   }
 
-  claim if succeeds { input.is_fit_survey(result) }
+  claim if succeeds {
+    input.is_fit_survey(result) and input.has_no_contradiction(result)
+  }
+
   claim if fails { io.read_text failed _ or input.parse_records failed _ }
 
   input.parse_records(read(path)) catch BadLines(bad) { fail refusal(path, bad) }
@@ -97,6 +100,7 @@ fn main() -> u8 {
         any read_records(survey_path) returned records {
           list_path == options.sections.path()
             and survey_path == options.survey.path()
+            and input.has_no_contradiction(records)
             and io.printed() == owed.text(survey.gather(required, records))
             and result == if verdict.is_seen_and_sound(required, records) { 0 } else { 1 }
         }

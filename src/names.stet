@@ -27,7 +27,7 @@ fn key_owed(typed: Str) -> Text {
   unicode.nfc(unicode.fold_full(unicode.nfd(unicode.trim(single_spaced(visible_part(typed))))))
 }
 
-fn visible_part(text: Str) -> Text {
+pub fn visible_part(text: Str) -> Text {
   claim chars_of(result) == without_invisibles(chars_of(text))
 
   var visible = ""
