@@ -1,7 +1,7 @@
 # Notes
 
 ## Open questions about the spec
-In the first five, the program takes the choice that can't give a false "clear". In the last three,
+In the first five, the program takes the choice that can't give a false "clear". In the last two,
 it trusts the files as they're typed, so a slip in them can mislead the homeowner.
 
 1. **Does a return visit cancel an earlier record?** Assumed not. Records have no dates and their
@@ -17,14 +17,10 @@ it trusts the files as they're typed, so a slip in them can mislead the homeowne
 5. **May a listed name copy the report's own words?** Assumed not. The list is refused if a name is
    `(none)` or ends in `(not on the required list)`, since the same line could then be printed under
    Satisfactory for a section that nobody saw.
-6. **Should a note that contradicts its finding stop the report?** Assumed not. So
-   `Loft | satisfactory | partly seen` gives CLEAR, with "Note: partly seen" under Loft. The program
-   could refuse a satisfactory record whose note has another finding's words. That would also refuse
-   "defective cowl replaced", and still miss "couldn't get in".
-7. **Should a file have to show that it's whole?** Assumed not. A file that's cut short at the end
+6. **Should a file have to show that it's whole?** Assumed not. A file that's cut short at the end
    of a line is read as complete, so losing a required name, or a section's later `defective`
    record, can give CLEAR. The program could require a last line such as `END` in both files.
-8. **Should names be matched by how they look?** Assumed not. `Owner's loft` and `Owner’s loft` are
+7. **Should names be matched by how they look?** Assumed not. `Owner's loft` and `Owner’s loft` are
    two sections, as are names with a Latin and a Cyrillic "A". So one can be under Satisfactory while
    its twin is under Inaccessible, though the verdict is then NOT CLEAR. Conversely, a soft hyphen or
    a Hangul filler is ignored though some screens show it, so a record that looks like "Bend 1-5" or
@@ -41,6 +37,8 @@ it trusts the files as they're typed, so a slip in them can mislead the homeowne
 6. Every required section is in my report, in exactly one group.
 7. If every required section was seen and nothing is wrong, I'm told that the flue is clear. If not,
    I'm told why.
+8. I never get a report from a survey in which a satisfactory record's note says "defective",
+   "partly seen" or "inaccessible".
 
 ## Other rules that a user would notice
 - Names are also matched without regard to invisible characters, or to whether an accent was typed
@@ -51,6 +49,9 @@ it trusts the files as they're typed, so a slip in them can mislead the homeowne
   required list". All four groups are always printed.
 - A satisfactory record for a section with a defect or a blocked view is shown as overruled.
 - A defect or a blocked view needs no note. The report then says that none was made.
+- Only a note's case, extra spaces and invisible characters are ignored when it's searched for another
+  finding. So "partly-seen" is accepted, and "defective" is refused even if a combining accent
+  follows it.
 - A survey with no records is valid, and leaves every section unrecorded.
 - A line with a control character other than a tab, or with a text direction mark, is refused,
   unless it's all whitespace.

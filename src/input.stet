@@ -12,6 +12,7 @@ pub table Problem   | message: Str {
   reserved_name     | "a name can't be (none), or end in (not on the required list)"
   not_a_record      | "expected SECTION | FINDING, or SECTION | FINDING | NOTE"
   unknown_finding   | "the finding must be satisfactory, defective, partly seen or inaccessible"
+  contradiction     | "the note contradicts satisfactory by saying defective, partly seen or inaccessible, so change the finding or reword the note"
 }
 
 pub data BadLine { number: Int, text: Text, problem: Problem }
@@ -99,6 +100,7 @@ fn is_reserved(name: Str) -> Bool {
 
 fn parse_record(line: Str) -> Record {
   claim if succeeds { is_record_in(line, result) and is_fit_record(result) }
+  claim if succeeds { has_no_contradiction([result]) }
   claim succeeds == is_well_formed(line)
 
   if not is_printable(line) { fail Problem.control_character }
@@ -112,7 +114,14 @@ fn parse_record(line: Str) -> Record {
   finding =
     finding_named(names.single_spaced(fields[1]).lower_ascii()) else fail Problem.unknown_finding
   note = if fields.size == 3 { names.single_spaced(fields[2]) } else { "" }
+  if finding == :satisfactory and names_a_problem(note) { fail Problem.contradiction }
   Record { section, finding, note }
+}
+
+// This only looks for the words, so "not defective" counts and "couldn't get in" doesn't.
+fn names_a_problem(note: Str) -> Bool {
+  folded = unicode.fold_full(names.visible_part(note))
+  ["defective", "partly seen", "inaccessible"].any(words => folded.contains(words))
 }
 
 table finding_named(words: Str) -> Finding? {
@@ -172,7 +181,10 @@ spec fn is_well_formed(line: Str) -> Bool {
   is_safe_text(line)
     and 2 <= fields.size <= 3
     and Name.parse(fields[0]) is not none
-    and any finding in Finding.all { says(fields[1], finding) }
+    and (any finding in Finding.all { says(fields[1], finding) })
+    and not (fields.size == 3
+      and says(fields[1], :satisfactory)
+      and tells_of_problem(names.single_spaced(fields[2])))
 }
 
 // Whether each line that isn't blank is a valid name, and no two name the same section.

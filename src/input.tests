@@ -53,7 +53,22 @@ test "a note is kept as it was written, and never changes the finding" {
     ("inaccessible", Finding.inaccessible),
   )
   note = each("satisfactory", "defective", "-", "n/a", "#2 Bend: 1.5 m, 45°; \"CO\" (côté)")
-  expect parse_records("Loft | {words} | {note}") == [record("Loft", finding, note)]
+  line = "Loft | {words} | {note}"
+  if finding == :satisfactory and note == "defective" {
+    expect survey_problems(line) == [(1, :contradiction)]
+  } else {
+    expect parse_records(line) == [record("Loft", finding, note)]
+  }
+}
+
+test "a note is only searched for the words, and isn't understood" {
+  refused = each("nondefectively", "INACCE\u{1e9e}IBLE", "defective\u{301}")
+  expect survey_problems("Loft | satisfactory | {refused}") == [(1, :contradiction)]
+
+  accepted =
+    each("no defects", "couldn't get in", "partly-seen", "partly\u{200b}seen", "in accessible")
+  expect survey_problems("Loft | satisfactory | {accepted}") == []
+  expect survey_problems("Inaccessible bend | satisfactory | swept") == []
 }
 
 // How a letter of a phrase may be typed. A space is typed in the same ways.
@@ -85,7 +100,7 @@ test "another finding's words refuse a satisfactory record, however and wherever
     .split_where(typed, char => char == '|' or char.is_unsafe_to_print() and char != '\t')
     .join("")
 
-  expect parse_records("Loft | satisfactory | {note}") fails BadLines { .. }
+  expect survey_problems("Loft | satisfactory | {note}") == [(1, :contradiction)]
   expect parse_records(
     "Loft | {each("defective", "partly seen", "inaccessible")} | {note}"
   ) succeeds
