@@ -41,6 +41,61 @@ test "a record doesn't clear a section whose name is only like its own" with sce
   })
 }
 
+test "a curly apostrophe doesn't put one section in two groups" with scenarios {
+  records = """
+    Child's room | satisfactory
+    Child’s room | inaccessible | the child’s wardrobe is in the way
+    Bend 1–5 | satisfactory
+    """
+
+  expected = """
+    FLUE INSPECTION REPORT
+
+    Verdict: NOT CLEAR - the survey is incomplete
+
+    Reasons:
+      - Could not be seen: Child's room
+      - No survey record: Bend 15
+
+    DEFECTIVE - a fault was found
+      (none)
+
+    INACCESSIBLE - not fully seen, so a fault can't be ruled out
+      Child's room
+        Could not be seen. What blocked the view: the child’s wardrobe is in the way
+        A record that reported no problem is overruled.
+
+    UNRECORDED - missing from the survey, so a fault can't be ruled out
+      Bend 15
+
+    SATISFACTORY - fully seen, and no fault was found
+      Bend 1–5 (not on the required list)
+
+    """
+
+  with_files("Child's room\nBend 15\n", records, () => {
+    expect run_command("sections survey") == CommandResult { exit_code: 1, stdout: expected }
+  })
+}
+
+test "a name matches with other quotes or dashes, and is shown as the list spells it"
+    with scenarios {
+  records = "owner's study | satisfactory\n6” liner | satisfactory\nLoft – east | satisfactory\n"
+  with_files("Owner’s study\n6\" liner\nLoft - east\n", records, () => {
+    result = run_command("sections survey")
+    expect (result.exit_code, result.stderr) == (0, "")
+    expect result.stdout.ends_with("was found\n  Owner’s study\n  6\" liner\n  Loft - east\n")
+  })
+}
+
+test "listed names that differ only in a dash are a repeat" with scenarios {
+  with_files("Loft - east\nHearth\nLoft — east\n", "Hearth | satisfactory\n", () => {
+    expect run_command("sections survey") == refused([
+      "sections:3: this section is already listed, and each needs a name of its own: \"Loft — east\"",
+    ])
+  })
+}
+
 test "invisible characters can't indent a name, or pass for a note" with scenarios {
   records = "Hearth | defective | \u{200b}\nLoft | defective | cracked"
   with_files("Hearth\n\u{feff} \u{200b} Loft", records, () => {
