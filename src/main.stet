@@ -114,8 +114,9 @@ fn main() -> u8 {
     proof verdict.follows_the_records(required, records)
     gathered = survey.gather(required, records)
 
-    // No claim here needs this lemma. Using it proves that it applies to every report.
+    // No claim here needs these lemmas. Using them proves that they apply to every report.
     proof owed.misplaces_nothing(required, records, gathered)
+    proof owed.splits_nothing(required, records, gathered)
     gathered
   } catch refused {
     for message in refused.messages { complain(message) }

@@ -2,12 +2,14 @@
 // the code, and never compares names, since it knows which place each entry is about.
 
 // With so few places, generated entries often name the same one. Each has a twin that differs only
-// in punctuation or an accent.
-pub table Place | title: Str | retyped: Str {
-  bend          | "Bend 15"  | "BEND 15"
-  dotted_bend   | "Bend 1.5" | "bend 1.5"
-  cote          | "Cote"     | "cOTE"
-  accented_cote | "Côte"     | "CO\u{302}TE"
+// in punctuation or an accent. Retyping a name changes its capitals, quotes and dashes.
+pub table Place | title: Str             | retyped: Str {
+  bend          | "Bend 15"              | "BEND 15"
+  dotted_bend   | "Bend 1.5"             | "bend 1.5"
+  cote          | "Cote"                 | "cOTE"
+  accented_cote | "Côte"                 | "CO\u{302}TE"
+  liner         | "Jo's 6\" liner - top" | "JO’S 6” liner – top"
+  curly_liner   | "Jo“s 6‘ liner — top"  | "jo\"s 6' liner - top"
 }
 
 pub table Seen | word: Str {

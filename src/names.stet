@@ -21,6 +21,24 @@ pub fn Name.parse(typed: Str) -> Name? {
 // The key comes from the text, so two names that are printed alike mean the same section.
 pub spec fn is_keyed(name: Name) -> Bool { name.key == key_owed(name.text) }
 
+// Whether the texts differ in nothing but the style of their quotes and dashes.
+pub spec fn are_twins(one: Str, other: Str) -> Bool {
+  chars_of(one).size == chars_of(other).size
+    and every at, char in chars_of(one) { are_same_mark(char, chars_of(other)[at]) }
+}
+
+spec fn are_same_mark(one: Char, other: Char) -> Bool {
+  one == other
+    or [one, other].all(char => char is '\'' | '\u{2018}' | '\u{2019}')
+    or [one, other].all(char => char is '"' | '\u{201c}' | '\u{201d}')
+    or [one, other].all(char => char is '-' | '\u{2010}'..='\u{2014}')
+}
+
+pub proof fn twins_share_a_key(one: Name, other: Name) {
+  require is_keyed(one), is_keyed(other)
+  claim if are_twins(one.text, other.text) { one.key == other.key }
+}
+
 // All that a key may ignore: invisible characters, extra spaces, and what Unicode's canonical
 // caseless matching does. If it ignored more, a record for "Bend 15" could clear "Bend 1.5".
 fn key_owed(typed: Str) -> Text {

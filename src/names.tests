@@ -32,6 +32,14 @@ test "names that differ only in punctuation, digits or word breaks stay apart" {
   ])
 }
 
+test "two quotes or dashes name the same section exactly when they're of one kind" {
+  kinds = ["'‘’", "\"“”", "-\u{2010}\u{2011}\u{2012}\u{2013}\u{2014}"]
+  (kind, other_kind) = (each(kinds), each(kinds))
+  (mark, other_mark) = (each(kind.char_list()), each(other_kind.char_list()))
+  expect (key_of("{mark}Bend 1{mark}5{mark}") == key_of("{other_mark}bend 1{other_mark}5{mark}"))
+    == (kind == other_kind)
+}
+
 test "names that differ only in an accent stay apart" {
   expect are_all_apart(["Cote", "Côte", "Coté", "Côté", "Cotè", "Çote"])
   expect are_all_apart(["Ror", "Rör", "Rør", "Rőr", "Roer"])

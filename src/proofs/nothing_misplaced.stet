@@ -50,6 +50,31 @@ pub proof fn misplaces_nothing(required: Required, records: [Record], sections: 
   }
 }
 
+// Names that differ only in their quotes and dashes are one section, which has the records of both.
+pub proof fn splits_nothing(required: Required, records: [Record], sections: [Section]) {
+  require input.is_fit_list(required), input.is_fit_survey(records)
+  require sections == survey.gather(required, records)
+
+  claim every one in sections {
+    every other in sections {
+      if names.are_twins(one.name.text, other.name.text) { one == other }
+    }
+  } by {
+    names.twins_share_a_key(one.name, other.name)
+  }
+
+  claim every section in sections {
+    every record in records {
+      if names.are_twins(section.name.text, record.section.text) { section.records.has(record) }
+    }
+  } by {
+    names.twins_share_a_key(section.name, record.section)
+  }
+
+  prove every section in sections { is_well_named(section) }
+  prove every record in records { names.is_keyed(record.section) }
+}
+
 // The last line that isn't indented.
 spec fn last_heading(report: [[u8]]) -> [u8] {
   last = report.last() else return []
