@@ -1,7 +1,7 @@
 # Notes
 
 ## Open questions about the spec
-In the first five, the program takes the choice that can't give a false "clear". In the last two,
+In the first five, the program takes the choice that can't give a false "clear". In the last one,
 it trusts the files as they're typed, so a slip in them can mislead the homeowner.
 
 1. **Does a return visit cancel an earlier record?** Assumed not. Records have no dates and their
@@ -20,12 +20,6 @@ it trusts the files as they're typed, so a slip in them can mislead the homeowne
 6. **Should a file have to show that it's whole?** Assumed not. A file that's cut short at the end
    of a line is read as complete, so losing a required name, or a section's later `defective`
    record, can give CLEAR. The program could require a last line such as `END` in both files.
-7. **Should names be matched by how they look?** Assumed not. `Owner's loft` and `Owner’s loft` are
-   two sections, as are names with a Latin and a Cyrillic "A". So one can be under Satisfactory while
-   its twin is under Inaccessible, though the verdict is then NOT CLEAR. Conversely, a soft hyphen or
-   a Hangul filler is ignored though some screens show it, so a record that looks like "Bend 1-5" or
-   "Bend 1 5" there can clear "Bend 15". The program could refuse records for sections that aren't
-   listed, and names with those characters. That would also hold up reports that are right today.
 
 ## Rules that must always hold
 1. My flue is never called clear if a required section was unseen, partly seen or not recorded.
@@ -39,11 +33,14 @@ it trusts the files as they're typed, so a slip in them can mislead the homeowne
    I'm told why.
 8. I never get a report from a survey in which a satisfactory record's note says "defective",
    "partly seen" or "inaccessible".
+9. Names that differ only in curly or straight quotes, or in the hyphens and dashes that README.md
+   lists, are one section, in one group.
+10. Names that differ in a digit, an accent or any other punctuation are different sections.
 
 ## Other rules that a user would notice
 - Names are also matched without regard to invisible characters, or to whether an accent was typed
-  as one character or two. Punctuation, accents and breaks between words do count, so "Bend 15",
-  "Bend 1.5" and "Bend 1 5" are three sections.
+  as one character or two. Breaks between words do count, so "Bend 15" and "Bend 1 5" are two
+  sections.
 - A required section is shown as the list spells it, and any other as its first record does.
 - Within a group, required sections come in the list's order. Others follow, marked "not on the
   required list". All four groups are always printed.

@@ -7,14 +7,15 @@ pub type Name { pub readonly text: Text, pub readonly key: Text }
 
 // Returns none if there's nothing to see in `typed`.
 //
-// The key ignores case, spacing and invisible characters. Otherwise two names could look the same
-// in a report, with one under Satisfactory and the other under Inaccessible.
+// The key ignores case, spacing, invisible characters and the style of quotes and dashes. Otherwise
+// two names could look the same in a report, with one under Satisfactory and the other under
+// Inaccessible.
 pub fn Name.parse(typed: Str) -> Name? {
   claim (result is none) == key_owed(single_spaced(typed)).is_empty()
   claim if result is some(name) { name.text == single_spaced(typed) and is_keyed(name) }
 
   text = single_spaced(typed)
-  key = unicode.name_key(single_spaced(visible_part(text)))
+  key = unicode.name_key(single_spaced(visible_part(plainly_punctuated(text))))
   if key.is_empty() { none } else { Name { text, key } }
 }
 
@@ -36,13 +37,54 @@ spec fn are_same_mark(one: Char, other: Char) -> Bool {
 
 pub proof fn twins_share_a_key(one: Name, other: Name) {
   require is_keyed(one), is_keyed(other)
-  claim if are_twins(one.text, other.text) { one.key == other.key }
+  claim if are_twins(one.text, other.text) { one.key == other.key } by {
+    prove chars_of(one.text).map(plain_mark) == chars_of(other.text).map(plain_mark)
+    prove chars_of(plainly_punctuated(one.text)) == chars_of(plainly_punctuated(other.text))
+    prove plainly_punctuated(one.text) == plainly_punctuated(other.text)
+  }
 }
 
-// All that a key may ignore: invisible characters, extra spaces, and what Unicode's canonical
-// caseless matching does. If it ignored more, a record for "Bend 15" could clear "Bend 1.5".
-fn key_owed(typed: Str) -> Text {
+// All that a key may ignore: the style of quotes and dashes, invisible characters, extra spaces,
+// and what Unicode's canonical caseless matching does. If it ignored more, a record for "Bend 15"
+// could clear "Bend 1.5".
+spec fn key_owed(typed: Str) -> [u8] {
+  opaque
+  caseless_form(plainly_punctuated(typed))
+}
+
+fn caseless_form(typed: Str) -> Text {
   unicode.nfc(unicode.fold_full(unicode.nfd(unicode.trim(single_spaced(visible_part(typed))))))
+}
+
+fn plainly_punctuated(text: Str) -> Text {
+  claim chars_of(result) == chars_of(text).map(plain_mark)
+
+  var plain = ""
+  for char in text.chars {
+    invariant chars_of(plain) + chars_of(_rest).map(plain_mark) == chars_of(text).map(plain_mark)
+
+    // The text can't grow, so a proof knows that this returns.
+    invariant plain.size + _rest.size <= text.size
+
+    plain.push_char(plain_mark(char))
+  }
+
+  plain
+}
+
+// A phone or a word processor puts in curly quotes and long dashes by itself.
+table plain_mark(char: Char) -> Char {
+  '\u{2018}' or '\u{2019}' => '\''
+  '\u{201c}' or '\u{201d}' => '"'
+  '\u{2010}'..='\u{2014}'  => '-'
+  else                     => char
+}
+
+// Those are merged, and no other character is changed.
+claim every one: Char {
+  are_same_mark(one, plain_mark(one)) and every other: Char {
+    (plain_mark(one) == plain_mark(other)) == are_same_mark(one, other)
+  }
 }
 
 pub fn visible_part(text: Str) -> Text {

@@ -26,7 +26,7 @@ fn are_all_apart(names: [Str]) -> Bool { Set.of(names.map(key_of)).size == names
 
 test "names that differ only in punctuation, digits or word breaks stay apart" {
   expect are_all_apart([
-    "Bend 15", "Bend 1.5", "Bend 1,5", "Bend 1-5", "Bend 1–5", "Bend 1/5", "Bend 1 5", "Bend 1..5",
+    "Bend 15", "Bend 1.5", "Bend 1,5", "Bend 1-5", "Bend 1―5", "Bend 1/5", "Bend 1 5", "Bend 1..5",
     "Bend 1.50", "Bend 015", "Bend 51", "Bend 1⁵", "Bend -15", "Bend #15", "Bend 15.", "Bend 15'",
     "Bend 15\"", "Bend 15°", "Bend (15)", "Bend15", "Bend-15", "Bend_15", "#Bend 15", "- Bend 15",
   ])
@@ -46,7 +46,7 @@ test "names that differ only in an accent stay apart" {
 }
 
 // The proof takes Unicode's tables as given, so this tries what they do to each character.
-test "no visible character is dropped from a name, or taken for a different one" {
+test "no visible character is dropped from a name, or taken for one of another kind" {
   set_time_limit(120s)
   var spellings_by_key = Map<Text, Text>()
   spellings_by_key[key_of("15")] = ""
@@ -56,7 +56,13 @@ test "no visible character is dropped from a name, or taken for a different one"
     if unicode.category(char) is :unassigned | :private_use { continue }
     if char.is_space() or unicode.is_default_ignorable(char) { continue }
 
-    spelling = unicode.fold_full(unicode.nfd("{char}"))
+    spelling = match char {
+      '‘' | '’' => "'"
+      '“' | '”' => "\""
+      '\u{2010}'..='\u{2014}' => "-"
+      else => unicode.fold_full(unicode.nfd("{char}"))
+    }
+
     expect spellings_by_key.get_or_insert(key_of("1{char}5"), spelling) == spelling
   }
 }
