@@ -1,25 +1,7 @@
 # Notes
 
 ## Open questions about the spec
-In the first five, the program takes the choice that can't give a false "clear". In the last one,
-it trusts the files as they're typed, so a slip in them can mislead the homeowner.
-
-1. **Does a return visit cancel an earlier record?** Assumed not. Records have no dates and their
-   order means nothing, so a section with both an `inaccessible` and a `satisfactory` record stays
-   inaccessible. The inspector removes a record that no longer applies.
-2. **Does a section that isn't on the required list affect the verdict?** Assumed so, if it is
-   defective or wasn't fully seen, since its name may be a misspelling of a required one.
-3. **Which of the four groups has a partly seen section?** Inaccessible, marked as partly seen. A
-   section with a defect is under Defective, where any blocked view is shown too.
-4. **Should there be a report if a line can't be understood?** Assumed not. That line may hold a
-   defect or a blocked view for any section, so every such line is quoted back to the inspector, and
-   no report is written until they are mended.
-5. **May a listed name copy the report's own words?** Assumed not. The list is refused if a name is
-   `(none)` or ends in `(not on the required list)`, since the same line could then be printed under
-   Satisfactory for a section that nobody saw.
-6. **Should a file have to show that it's whole?** Assumed not. A file that's cut short at the end
-   of a line is read as complete, so losing a required name, or a section's later `defective`
-   record, can give CLEAR. The program could require a last line such as `END` in both files.
+None.
 
 ## Rules that must always hold
 1. My flue is never called clear if a required section was unseen, partly seen or not recorded.
@@ -38,6 +20,14 @@ it trusts the files as they're typed, so a slip in them can mislead the homeowne
 10. Names that differ in a digit, an accent or any other punctuation are different sections.
 
 ## Other rules that a user would notice
+- A return visit doesn't cancel an earlier record. Records have no dates, so a section with both an
+  `inaccessible` and a `satisfactory` record stays inaccessible until the inspector removes one.
+- A section that isn't on the required list counts against the verdict if it's defective or wasn't
+  fully seen, since its name may be a misspelling of a required one.
+- A partly seen section is under Inaccessible, marked as partly seen. If it has a defect too, it's
+  under Defective, where the blocked view is also shown.
+- A file needs no END line. One that's cut short at the end of a line is read as complete, so losing
+  a required name or a `defective` record can give CLEAR.
 - Names are also matched without regard to invisible characters, or to whether an accent was typed
   as one character or two. Breaks between words do count, so "Bend 15" and "Bend 1 5" are two
   sections.
