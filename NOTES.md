@@ -36,9 +36,9 @@ None.
   required list". All four groups are always printed.
 - A satisfactory record for a section with a defect or a blocked view is shown as overruled.
 - A defect or a blocked view needs no note. The report then says that none was made.
-- Only a note's case, extra spaces and invisible characters are ignored when it's searched for another
-  finding. So "partly-seen" is accepted, and "defective" is refused even if a combining accent
-  follows it.
+- Only a note's case, extra spaces and invisible characters are ignored when it's searched for
+  another finding. So "partly-seen" is accepted, and "defective" is refused even if a combining
+  accent follows it.
 - A survey with no records is valid, and leaves every section unrecorded.
 - A line with a control character other than a tab, or with a text direction mark, is refused,
   unless it's all whitespace.
