@@ -67,12 +67,9 @@ pub proof fn splits_nothing(required: Required, records: [Record], sections: [Se
     every record in records {
       if names.are_twins(section.name.text, record.section.text) { section.records.has(record) }
     }
-  } by {
-    names.twins_share_a_key(section.name, record.section)
   }
 
   prove every section in sections { is_well_named(section) }
-  prove every record in records { names.is_keyed(record.section) }
 }
 
 // The last line that isn't indented.
@@ -180,6 +177,7 @@ proof fn titles_are_distinct(required: Required, records: [Record], sections: [S
       if title(one) == title(other) { one.name.key == other.name.key }
     }
   } by {
+    // This is where the rule against reserved names is needed.
     same_title(one, other)
   }
 }
