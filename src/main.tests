@@ -260,8 +260,15 @@ test "a report that couldn't be written exits with 3" with scenarios {
 
 fn expect_agreement(visit: Visit) {
   with_files(visit.sections_file(), visit.survey_file(), () => {
-    exit_code = if visit.is_clear() { 0 } else { 1 }
-    expect run_command("sections survey") == CommandResult { exit_code, stdout: visit.report() }
+    result = run_command("sections survey")
+    refusals = visit.entries.count(entry => entry.is_refused())
+    if refusals > 0 {
+      expect (result.exit_code, result.stdout) == (2, "")
+      expect result.stderr.count(contradiction) == refusals
+    } else {
+      exit_code = if visit.is_clear() { 0 } else { 1 }
+      expect result == CommandResult { exit_code, stdout: visit.report() }
+    }
   })
 }
 
@@ -272,7 +279,15 @@ test "the printed report agrees with a plain model" (
 ) with scenarios {
   var listed: List<Place> = [first]
   for place in others { listed.push_unique(place) }
-  expect_agreement(Visit { listed, entries })
+
+  // Most long surveys would be refused, so each is also tried with those notes reworded.
+  reworded = entries.map(entry => if entry.is_refused() {
+    Entry { ..entry, mentions: :sound }
+  } else {
+    entry
+  })
+
+  expect_agreement(Visit { listed, entries: each(entries, reworded) })
 }
 
 // Generated surveys are seldom clear or complete, so this one reaches every verdict for certain.

@@ -19,8 +19,15 @@ pub table Seen | word: Str {
   hidden       | "inaccessible"
 }
 
-// An untidy entry has other capitals and extra spaces.
-pub data Entry { place: Place, seen: Seen, is_noted: Bool = true, is_untidy: Bool = false }
+// An untidy entry has other capitals and extra spaces. A note has the words of the finding that it
+// mentions.
+pub data Entry {
+  place: Place,
+  seen: Seen,
+  is_noted: Bool = true,
+  mentions: Seen = :sound,
+  is_untidy: Bool = false,
+}
 
 pub data Visit { listed: List<Place>, entries: List<Entry> }
 
@@ -30,7 +37,7 @@ pub fn Visit.survey_file(self) -> Text {
   var text = ""
   for at, entry in @entries {
     word = if entry.is_untidy { entry.seen.word.upper_ascii() } else { entry.seen.word }
-    note = if entry.is_noted { " | {note_for(at)}" } else { "" }
+    note = if entry.is_noted { " | {entry.note(at)}" } else { "" }
     line = "{entry.spelling()} | {word}{note}"
     text += if entry.is_untidy { " {line.replace(" ", " \t")} \r\n\r\n" } else { "{line}\n" }
   }
@@ -42,7 +49,9 @@ fn Entry.spelling(self) -> Str {
   if @is_untidy { @place.retyped } else { @place.title }
 }
 
-fn note_for(at: Int) -> Text { "Note #{at}, satisfactory?" }
+fn Entry.note(self, at: Int) -> Text { "Note #{at}, {@mentions.word}?" }
+
+pub fn Entry.is_refused(self) -> Bool { @seen == :sound and @is_noted and @mentions != :sound }
 
 pub fn Visit.is_clear(self) -> Bool {
   @entries.all(entry => entry.seen == :sound) and @listed.all(place => @is_recorded(place))
@@ -100,7 +109,7 @@ fn Visit.details(self, place: Place) -> Text {
   var problems = "", notes = "", overruled = ""
   for at, entry in @entries {
     if entry.place != place { continue }
-    note = note_for(at)
+    note = entry.note(at)
     blocked = if entry.is_noted { ": {note}" } else { " was not noted." }
     match entry.seen {
       :faulty if entry.is_noted => problems += "    Defect: {note}\n"
