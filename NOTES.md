@@ -4,28 +4,39 @@
 None.
 
 ## Rules that must always hold
-1. My flue is never called clear if a required section was unseen, partly seen or not recorded.
-2. My flue is never called clear if any record reports a defect.
-3. A section that the inspector couldn't fully see never reads as satisfactory.
-4. Every recorded defect is in my report, however incomplete the survey, and whatever other records
-   say about that section.
-5. If the inspector noted what blocked the view, my report says so.
+A defect or a blocked view *stands* until a later visit settles it, and never its own.
+
+1. My flue is never called clear if a required section wasn't recorded, or a blocked view stands.
+2. My flue is never called clear while a defect stands.
+3. A section in which a blocked view stands never reads as satisfactory.
+4. Every defect and blocked view ever recorded is in my report, settled or not, however incomplete
+   the survey, and whatever other records say about that section.
+5. If the inspector noted what the defect was, or what blocked the view, my report says so.
 6. Every required section is in my report, in exactly one group.
-7. If every required section was seen and nothing is wrong, I'm told that the flue is clear. If not,
+7. If every required section was seen and nothing stands, I'm told that the flue is clear. If not,
    I'm told why.
 8. I never get a report from a survey in which a satisfactory record's note says "defective",
-   "partly seen" or "inaccessible".
+   "partly seen" or "inaccessible", or a repaired record's note says either of the last two.
 9. Names that differ only in curly or straight quotes, or in the hyphens and dashes that README.md
    lists, are one section, in one group.
 10. Names that differ in a digit, an accent or any other punctuation are different sections.
+11. A defect counts against my flue until a later visit records its repair, and a blocked view until
+    a later visit sees the whole section.
+12. A survey with no `Property:` or `Visit:` line gives the report that it gave before there were
+    such lines.
 
 ## Other rules that a user would notice
-- A return visit doesn't cancel an earlier record. Records have no dates, so a section with both an
-  `inaccessible` and a `satisfactory` record stays inaccessible until the inspector removes one.
-- A section that isn't on the required list counts against the verdict if it's defective or wasn't
-  fully seen, since its name may be a misspelling of a required one.
-- A partly seen section is under Inaccessible, marked as partly seen. If it has a defect too, it's
-  under Defective, where the blocked view is also shown.
+- In a survey with no visits nothing is ever settled, so a section with both an `inaccessible` and a
+  `satisfactory` record stays inaccessible.
+- A line with a `|` is always a record, even if it starts with `Property:` or `Visit:`.
+- `Property:` and `Visit:` need a space after the colon, and can't have one before it.
+- A date may be in any year from 0000 to 9999, by the Gregorian calendar.
+- A refused `Visit:` line still starts a visit, so the records below it aren't refused on its
+  account. A refused record counts for nothing, so a later repair of its defect is refused too.
+- A section that isn't on the required list counts against the verdict if a defect or a blocked
+  view stands in it, since its name may be a misspelling of a required one.
+- A partly seen section is under Inaccessible, marked as partly seen. If a defect stands too,
+  it's under Defective, where the blocked view is also shown.
 - A file needs no END line. One that's cut short at the end of a line is read as complete, so losing
   a required name or a `defective` record can give CLEAR.
 - Names are also matched without regard to invisible characters, or to whether an accent was typed
@@ -33,8 +44,9 @@ None.
   sections.
 - A required section is shown as the list spells it, and any other as its first record does.
 - Within a group, required sections come in the list's order. Others follow, marked "not on the
-  required list". All four groups are always printed.
-- A satisfactory record for a section with a defect or a blocked view is shown as overruled.
+  required list". Every group but Repaired is always printed.
+- A satisfactory record is shown as overruled if anything stands in its section at the end of its
+  visit, or at the end of the survey.
 - A defect or a blocked view needs no note. The report then says that none was made.
 - Only a note's case, extra spaces and invisible characters are ignored when it's searched for
   another finding. So "partly-seen" is accepted, and "defective" is refused even if a combining
@@ -44,5 +56,5 @@ None.
   unless it's all whitespace.
 - A refused line is quoted with U+FFFD (�) in place of each control or invisible character.
 - If the list of sections is refused, the survey isn't read, so its mistakes show on the next run.
-- Runs of spaces in a name or a note become one space, and invisible characters are dropped from the
-  start of each word. Long lines aren't wrapped.
+- Runs of spaces in a name, a note or an address become one space, and invisible characters are
+  dropped from the start of each word. Long lines aren't wrapped.
