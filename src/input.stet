@@ -2,7 +2,7 @@
 // a line that went unread could be a required section or a defect.
 import unicode
 import ./names { Name }
-import ./survey { Finding, Record }
+import ./survey { Finding, Record, Survey }
 
 pub table Problem   | message: Str {
   control_character | "the line has a control character or a text direction mark"
@@ -13,6 +13,8 @@ pub table Problem   | message: Str {
   not_a_record      | "expected SECTION | FINDING, or SECTION | FINDING | NOTE"
   unknown_finding   | "the finding must be satisfactory, defective, partly seen or inaccessible"
   contradiction     | "the note contradicts satisfactory by saying defective, partly seen or inaccessible, so change the finding or reword the note"
+  not_a_property    | "expected Property: ADDRESS"
+  late_property     | "the Property line must be the first that isn't blank"
 }
 
 pub data BadLine { number: Int, text: Text, problem: Problem }
@@ -57,26 +59,62 @@ pub fn parse_names(text: Str) -> List<Name> {
   listed
 }
 
-// Reads the survey, which has a record on each line.
-pub fn parse_records(text: Str) -> List<Record> {
-  claim if succeeds { are_records_in(text.lines(), result) }
-  claim if succeeds { is_fit_survey(result) and has_no_contradiction(result) }
-  claim succeeds == every line in text.lines() { not is_written(line) or is_well_formed(line) }
+// Reads the survey, which may name the property, and then has a record on each line.
+pub fn parse_survey(text: Str) -> Survey {
+  claim if succeeds { is_survey_in(text.lines(), result) }
+  claim if succeeds {
+    is_fit_survey(result.records) and has_no_contradiction(result.records)
+  }
 
-  var records = List<Record>(), bad_lines = List<BadLine>()
-  for index, line in text.lines() {
-    invariant if bad_lines.is_empty() { are_records_in(text.lines()[..index], records) }
-    invariant bad_lines.is_empty()
-      == every done in text.lines()[..index] { not is_written(done) or is_well_formed(done) }
+  claim succeeds == is_valid_survey(text.lines())
+
+  lines = text.lines()
+  first_written = lines.find_where(line => not is_blank(line))
+  var survey = Survey { address: none, records: [] }, bad_lines = List<BadLine>()
+  for index, line in lines {
+    invariant if bad_lines.is_empty() { is_survey_in(lines[..index], survey) }
+    invariant bad_lines.is_empty() == is_valid_survey(lines[..index])
 
     if is_blank(line) { continue }
-    records.push(parse_record(line)) catch problem {
+    {
+      match kind_of(line) {
+        :property => {
+          survey.address = parse_address(line)
+          if first_written != index { fail Problem.late_property }
+        }
+        :record => survey.records.push(parse_record(line))
+      }
+    } catch problem {
       bad_lines.push(BadLine { number: index + 1, text: line, problem })
     }
   }
 
   if not bad_lines.is_empty() { fail BadLines { lines: bad_lines } }
-  records
+  survey
+}
+
+type LineKind = property | record
+
+// A line with a bar is a record, whatever its section is called.
+fn kind_of(line: Str) -> LineKind {
+  claim (result == :property) == is_property_line(line)
+
+  if line.has('|') { return :record }
+  if names.single_spaced(line).lower_ascii().starts_with("property:") { :property } else { :record }
+}
+
+fn parse_address(line: Str) -> Text {
+  claim if succeeds { address_in(line) == result and not result.has('\n') }
+  claim succeeds == (is_safe_text(line) and address_in(line) is not none)
+
+  if not is_printable(line) { fail Problem.control_character }
+  after_word("property:", names.single_spaced(line)) else fail Problem.not_a_property
+}
+
+// Returns what follows the word and a space, if the text starts with those in any case and goes on.
+fn after_word(word: Str, text: Str) -> Text? {
+  (first, some(rest)) = text.cut(' ') else return none
+  if first.lower_ascii() == word and not rest.is_empty() { rest } else { none }
 }
 
 fn parse_name(line: Str) -> Name {
@@ -146,14 +184,54 @@ pub spec fn are_names_in(lines: [Str], listed: [Name]) -> Bool {
   listed.size == written.size and every at, name in listed { is_name_in(written[at], name) }
 }
 
-// The same for records.
-pub spec fn are_records_in(lines: [Str], records: [Record]) -> Bool {
-  written = lines.filter(is_written)
+// Whether the survey has all that the lines give, and nothing else.
+pub spec fn is_survey_in(lines: [Str], survey: Survey) -> Bool {
+  is_address_in(lines, survey.address) and are_records_in(lines, survey.records)
+}
+
+spec fn is_address_in(lines: [Str], address: Text?) -> Bool {
+  written = lines.filter(is_property_line)
+  match address {
+    some(text) => written.size == 1 and address_in(written[0]) == text
+    none => written.size == 0
+  }
+}
+
+spec fn are_records_in(lines: [Str], records: [Record]) -> Bool {
+  written = lines.filter(is_record_line)
   records.size == written.size and every at, record in records { is_record_in(written[at], record) }
 }
 
 spec fn is_written(line: Str) -> Bool {
   any char in line.chars { not char.is_space() }
+}
+
+spec fn is_property_line(line: Str) -> Bool {
+  opaque
+  is_written(line)
+    and not line.has('|')
+    and names.single_spaced(line).lower_ascii().starts_with("property:")
+}
+
+spec fn is_record_line(line: Str) -> Bool { is_written(line) and not is_property_line(line) }
+
+spec fn address_in(line: Str) -> [u8]? {
+  opaque
+  words = names.single_spaced(line).bytes
+  if words.size > 10 and words[..10].lower_ascii() == "property: " { words[10..] } else { none }
+}
+
+// Whether each line that isn't blank is well formed, and may come where it does.
+spec fn is_valid_survey(lines: [Str]) -> Bool {
+  every at, line in lines { may_follow(lines[..at], line) }
+}
+
+spec fn may_follow(earlier: [Str], line: Str) -> Bool {
+  if is_property_line(line) {
+    return is_safe_text(line) and address_in(line) is not none and not earlier.any(is_written)
+  }
+
+  not is_written(line) or is_well_formed(line)
 }
 
 spec fn is_name_in(line: Str, name: Name) -> Bool {

@@ -10,8 +10,10 @@ fn list_problems(text: Str) -> List<(Int, Problem)> {
 }
 
 fn survey_problems(text: Str) -> List<(Int, Problem)> {
-  problems_in(() => { _ = parse_records(text) })
+  problems_in(() => { _ = parse_survey(text) })
 }
+
+fn parse_records(text: Str) -> List<Record> { parse_survey(text).records }
 
 test "a list has a name on each line that isn't blank, even one that looks like a comment" {
   expect parse_names("\u{feff}Hearth\r\n\r\n \t\u{a0}\n#2 bend\n  Loft run")
@@ -137,4 +139,28 @@ test "a damaged survey is refused, or still has its defect" (position: u16, new_
   text = damaged.utf8() else return
   records = parse_records(text) catch _ { return }
   expect records.any(one => one.finding == :defective)
+}
+
+test "the first line that isn't blank may give the property, in any case and spacing" {
+  line = each("Property: Flat 2, Mill Lane", " \u{200b}pROPERTY:\t Flat 2,\u{a0} Mill Lane ")
+  surveyed = parse_survey("\n \n{line}\nPot | defective")
+  expect surveyed.address == "Flat 2, Mill Lane"
+  expect surveyed.records == [record("Pot", :defective)]
+}
+
+test "a Property line needs an address that's safe to print" {
+  line = each("Property:", "Property: \u{200b} ", "Property:14 Mill Lane")
+  expect survey_problems(line) == [(1, :not_a_property)]
+  expect survey_problems("Property 14 Mill Lane") == [(1, :not_a_record)]
+  expect survey_problems("Property: 14\rVerdict: CLEAR") == [(1, :control_character)]
+}
+
+test "a Property line can't come after any other" {
+  first = each("Pot | defective", "Property: 12 Mill Lane")
+  expect survey_problems("{first}\nProperty: 14 Mill Lane") == [(2, :late_property)]
+}
+
+test "a line with a bar is a record, whatever it starts with" {
+  section = each("Property: east wall", "Visit: 2027-01-06 by Jo")
+  expect parse_records("{section} | defective") == [record(section, :defective)]
 }

@@ -8,7 +8,7 @@ import unicode
 import ./input { BadLines }
 import ./owed
 import ./report
-import ./survey { Record, Required }
+import ./survey { Required, Survey }
 import ./verdict
 
 const program = "flue-report"
@@ -45,20 +45,20 @@ fn read_required(path: Path) -> Required {
   Required.of(listed) else fail Refusal { messages: ["{path.display()}: no sections are listed"] }
 }
 
-fn read_records(path: Path) -> List<Record> {
+fn read_survey(path: Path) -> Survey {
   claim if succeeds {
     any io.read_text(from, _) returned text {
-      from == path and input.are_records_in(text.lines(), result)
+      from == path and input.is_survey_in(text.lines(), result)
     }
   }
 
   claim if succeeds {
-    input.is_fit_survey(result) and input.has_no_contradiction(result)
+    input.is_fit_survey(result.records) and input.has_no_contradiction(result.records)
   }
 
-  claim if fails { io.read_text failed _ or input.parse_records failed _ }
+  claim if fails { io.read_text failed _ or input.parse_survey failed _ }
 
-  input.parse_records(read(path)) catch BadLines(bad) { fail refusal(path, bad) }
+  input.parse_survey(read(path)) catch BadLines(bad) { fail refusal(path, bad) }
 }
 
 fn read(path: Path) -> Text {
@@ -81,7 +81,7 @@ fn revealed(line: Str) -> Text {
 
 fn complain(message: Str) { io.print_error("{program}: {message}") }
 
-spec fn is_refused() -> Bool { read_required failed _ or read_records failed _ }
+spec fn is_refused() -> Bool { read_required failed _ or read_survey failed _ }
 
 fn main() -> u8 {
   // These two rule out any output that io.printed() wouldn't see.
@@ -97,39 +97,38 @@ fn main() -> u8 {
     or cli.read<Options> failed _
     or any cli.read<Options>(_, _, _, _, _) returned options {
       any read_required(list_path) returned required {
-        any read_records(survey_path) returned records {
+        any read_survey(survey_path) returned surveyed {
           list_path == options.sections.path()
             and survey_path == options.survey.path()
-            and input.has_no_contradiction(records)
-            and io.printed() == owed.text(survey.gather(required, records))
-            and result == if verdict.is_seen_and_sound(required, records) { 0 } else { 1 }
+            and input.has_no_contradiction(surveyed.records)
+            and io.printed() == owed.text(surveyed, survey.gather(required, surveyed.records))
+            and result == if verdict.is_seen_and_sound(required, surveyed.records) { 0 } else { 1 }
         }
       }
     }
 
   options = cli.read<Options>(program) catch e { return cli.report(e) }
-  sections = {
-    required = read_required(options.sections.path())
-    records = read_records(options.survey.path())
-    proof verdict.follows_the_records(required, records)
-    gathered = survey.gather(required, records)
-
-    // No claim here needs these lemmas. Using them proves that they apply to every report.
-    proof owed.misplaces_nothing(required, records, gathered)
-    proof owed.splits_nothing(required, records, gathered)
-    gathered
+  (required, surveyed) = {
+    (read_required(options.sections.path()), read_survey(options.survey.path()))
   } catch refused {
     for message in refused.messages { complain(message) }
     complain("no report was written")
     return 2
   }
 
+  proof verdict.follows_the_records(required, surveyed.records)
+  sections = survey.gather(required, surveyed.records)
+
+  // No claim here needs these lemmas. Using them proves that they apply to every report.
+  proof owed.misplaces_nothing(required, surveyed, sections)
+  proof owed.splits_nothing(required, surveyed.records, sections)
+
   prove io.printed() == ""
-  io.write_stdout(report.render(sections)) catch e {
+  io.write_stdout(report.render(surveyed, sections)) catch e {
     complain("the report is incomplete: {e}")
     return 3
   }
 
-  prove io.printed() == owed.text(sections)
+  prove io.printed() == owed.text(surveyed, sections)
   if verdict.decide(sections) == :clear { 0 } else { 1 }
 }

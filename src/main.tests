@@ -188,7 +188,7 @@ test "a refusal shows where an invisible character is" with scenarios {
 
 // Returns the survey's one line as a reader would see it in the refusal, or none if it's accepted.
 fn seen_in_refusal(line: Str) -> Text? {
-  _ = input.parse_records("\n{line}") catch bad {
+  _ = input.parse_survey("\n{line}") catch bad {
     quoted = refusal("survey", bad).messages[0].cut('"').1 else panic("the line is quoted")
     shown = unicode.split_where(quoted.trim_suffix("\""), unicode.is_default_ignorable)
     return shown.join("")
@@ -208,7 +208,7 @@ test "a refused line's fault is marked, or can be seen without a mark" {
 
     seen = seen_in_refusal("{start}{char}{end}") else continue
     is_marked = seen == "{start}\u{fffd}{end}"
-    if not is_marked { expect input.parse_records(seen) fails BadLines { .. } }
+    if not is_marked { expect input.parse_survey(seen) fails BadLines { .. } }
   }
 }
 
@@ -255,6 +255,47 @@ test "a report that couldn't be written exits with 3" with scenarios {
     process = start_command("sections survey")
     process.close_output()
     expect process.wait_for_exit(1m) == 3
+  })
+}
+
+test "a survey may name the property and have no visits" with scenarios {
+  records = """
+
+    property:   Flat 2,  14 Mill Lane
+    Visit | satisfactory | swept
+    Pot | satisfactory
+    Pot | defective | cracked
+    """
+
+  expected = """
+    FLUE INSPECTION REPORT
+
+    Property: Flat 2, 14 Mill Lane
+
+    Verdict: NOT CLEAR - defective
+
+    Reasons:
+      - Defect found: Pot
+
+    DEFECTIVE - a fault was found
+      Pot
+        Defect: cracked
+        A record that reported no problem is overruled.
+
+    INACCESSIBLE - not fully seen, so a fault can't be ruled out
+      (none)
+
+    UNRECORDED - missing from the survey, so a fault can't be ruled out
+      (none)
+
+    SATISFACTORY - fully seen, and no fault was found
+      Visit
+        Note: swept
+
+    """
+
+  with_files("Visit\nPot\n", records, () => {
+    expect run_command("sections survey") == CommandResult { exit_code: 1, stdout: expected }
   })
 }
 

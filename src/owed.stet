@@ -4,17 +4,17 @@ part proofs/nothing_hidden, proofs/nothing_misplaced
 
 import ./input
 import ./names { Name }
-import ./survey { Finding, Group, Record, Required, Section }
+import ./survey { Finding, Group, Record, Required, Section, Survey }
 import ./verdict
 
-pub spec fn text(sections: [Section]) -> [u8] {
+pub spec fn text(surveyed: Survey, sections: [Section]) -> [u8] {
   opaque
-  lines(sections).join("\n") + "\n"
+  lines(surveyed, sections).join("\n") + "\n"
 }
 
-pub spec fn lines(sections: [Section]) -> [[u8]] {
+pub spec fn lines(surveyed: Survey, sections: [Section]) -> [[u8]] {
   opaque
-  opening(sections)
+  opening(surveyed, sections)
     + reasons(sections)
     + group(sections, :defective)
     + group(sections, :inaccessible)
@@ -22,8 +22,13 @@ pub spec fn lines(sections: [Section]) -> [[u8]] {
     + group(sections, :satisfactory)
 }
 
-pub spec fn opening(sections: [Section]) -> [[u8]] {
-  ["FLUE INSPECTION REPORT", "", verdict_line(sections), "", "Reasons:"]
+pub spec fn opening(surveyed: Survey, sections: [Section]) -> [[u8]] {
+  ["FLUE INSPECTION REPORT", ""] + particulars(surveyed) + [verdict_line(sections), "", "Reasons:"]
+}
+
+pub spec fn particulars(surveyed: Survey) -> [[u8]] {
+  address = surveyed.address else return []
+  ["Property: " + address.bytes, ""]
 }
 
 pub spec fn verdict_line(sections: [Section]) -> [u8] {

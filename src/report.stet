@@ -1,28 +1,33 @@
 // Words and lays out the homeowner's report.
 import ./owed
-import ./survey { Group, Record, Section }
+import ./survey { Group, Record, Section, Survey }
 import ./verdict { Concern, Verdict }
 
-pub fn render(sections: [Section]) -> Text {
-  claim result == owed.text(sections)
+pub fn render(surveyed: Survey, sections: [Section]) -> Text {
+  claim result == owed.text(surveyed, sections)
 
-  lines(sections).join("\n") + "\n"
+  lines(surveyed, sections).join("\n") + "\n"
 }
 
-fn lines(sections: [Section]) -> List<Text> {
-  claim result == owed.lines(sections)
+fn lines(surveyed: Survey, sections: [Section]) -> List<Text> {
+  claim result == owed.lines(surveyed, sections)
 
   overall = verdict.decide(sections)
-  var lines: List<Text> = [
-    "FLUE INSPECTION REPORT",
-    "",
-    "Verdict: {verdict_words(overall)}",
-    "",
-    "Reasons:",
-  ]
-  prove lines == owed.opening(sections)
+  var lines: List<Text> = ["FLUE INSPECTION REPORT", ""]
+  lines += particulars(surveyed)
+  lines += ["Verdict: {verdict_words(overall)}", "", "Reasons:"]
+  prove lines == owed.opening(surveyed, sections)
   lines += reasons(sections, overall)
   lines += Group.all.flat_map(group => group_lines(sections, group))
+  lines
+}
+
+fn particulars(surveyed: Survey) -> List<Text> {
+  claim result == owed.particulars(surveyed)
+
+  var lines = List<Text>()
+  if surveyed.address is some(address) { lines.push("Property: {address}") }
+  if not lines.is_empty() { lines.push("") }
   lines
 }
 

@@ -1,7 +1,7 @@
 import ./samples { name, record }
 
 fn report_on(required: [Str], records: [Record]) -> Text {
-  render(survey.gather(required.map(name), records))
+  render(Survey { address: none, records }, survey.gather(required.map(name), records))
 }
 
 fn loft_lines(records: [Record]) -> List<Text> {

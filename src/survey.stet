@@ -6,6 +6,8 @@ pub type Finding = satisfactory | defective | partly_seen | inaccessible
 // The note is empty if the inspector left none.
 pub data Record { section: Name, finding: Finding, note: Text }
 
+pub data Survey { address: Text?, records: List<Record> }
+
 // An empty list would make any flue clear without a look at it.
 pub type Required = List<Name> where it.size > 0
 

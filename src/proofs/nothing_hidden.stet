@@ -1,19 +1,22 @@
 // Shows that the report leaves out nothing that the inspector wrote.
 part of owed
 
-pub proof fn hides_nothing(required: Required, records: [Record], sections: [Section]) {
+pub proof fn hides_nothing(required: Required, surveyed: Survey, sections: [Section]) {
+  spec records = surveyed.records
+
   require sections == survey.gather(required, records)
 
-  claim (lines(sections)[2] == "Verdict: CLEAR") == verdict.is_seen_and_sound(required, records)
-  claim every name in required { lines(sections).has("  {name.text}") }
+  claim (lines(surveyed, sections)[2 + particulars(surveyed).size] == "Verdict: CLEAR")
+    == verdict.is_seen_and_sound(required, records)
+  claim every name in required { lines(surveyed, sections).has("  {name.text}") }
   claim every record in records {
-    record.finding == :satisfactory or lines(sections).has(problem(record))
+    record.finding == :satisfactory or lines(surveyed, sections).has(problem(record))
   }
 
   verdict.follows_the_records(required, records)
   prove is_clear(sections) == (verdict.decide(sections) == :clear)
-  prove every section in sections { covers(lines(sections), section) } by {
-    is_covered(sections, section)
+  prove every section in sections { covers(lines(surveyed, sections), section) } by {
+    is_covered(surveyed, sections, section)
   }
 }
 
@@ -24,9 +27,9 @@ spec fn covers(report: [[u8]], section: Section) -> Bool {
   }
 }
 
-proof fn is_covered(sections: [Section], section: Section) {
+proof fn is_covered(surveyed: Survey, sections: [Section], section: Section) {
   require sections.has(section)
-  claim covers(lines(sections), section)
+  claim covers(lines(surveyed, sections), section)
 
   prove covers(entry(section), section)
   prove every which: Group {

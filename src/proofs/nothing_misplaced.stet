@@ -2,24 +2,26 @@
 // found in the wrong group, or twice.
 part of owed
 
-pub proof fn misplaces_nothing(required: Required, records: [Record], sections: [Section]) {
+pub proof fn misplaces_nothing(required: Required, surveyed: Survey, sections: [Section]) {
+  spec records = surveyed.records
+
   require input.is_fit_list(required), input.is_fit_survey(records)
   require sections == survey.gather(required, records)
 
   // No name or note can start a line of its own, such as a heading or a second verdict.
-  claim text(sections).parts('\n') == lines(sections) + [""]
+  claim text(surveyed, sections).parts('\n') == lines(surveyed, sections) + [""]
 
   // Each section is named once under its own group's heading, and under no other.
   claim every section in sections {
     every which: Group {
-      under(lines(sections), heading(which)).count_of("  " + title(section))
+      under(lines(surveyed, sections), heading(which)).count_of("  " + title(section))
         == if section.group() == which { 1 } else { 0 }
     }
   }
 
   // A required name is only found under Satisfactory if all of that section was seen, and is sound.
   claim every name in required {
-    if under(lines(sections), heading(:satisfactory)).has("  {name.text}") {
+    if under(lines(surveyed, sections), heading(:satisfactory)).has("  {name.text}") {
       own = records.filter(record => record.section.key == name.key)
       own.size > 0 and own.all(record => record.finding == :satisfactory)
     }
@@ -29,24 +31,27 @@ pub proof fn misplaces_nothing(required: Required, records: [Record], sections: 
     every record in section.records { records.has(record) }
   }
 
-  no_line_is_forged(sections)
+  no_line_is_forged(surveyed, sections)
   titles_are_distinct(required, records, sections)
   prove every section in sections {
     every which: Group {
-      under(lines(sections), heading(which)).count_of("  " + title(section))
+      under(lines(surveyed, sections), heading(which)).count_of("  " + title(section))
         == if section.group() == which { 1 } else { 0 }
     }
   } by {
-    under_heading(sections, which)
+    under_heading(surveyed, sections, which)
     count_in_listing(sections, section, which)
   }
 
   prove every section in sections {
-    if under(lines(sections), heading(:satisfactory)).has("  " + title(section)) {
+    if under(lines(surveyed, sections), heading(:satisfactory)).has("  " + title(section)) {
       section.group() == :satisfactory
     }
   } by {
-    count_of_positive(under(lines(sections), heading(:satisfactory)), "  " + title(section))
+    count_of_positive(
+      under(lines(surveyed, sections), heading(:satisfactory)),
+      "  " + title(section),
+    )
   }
 }
 
@@ -100,13 +105,13 @@ proof fn under_block(earlier: [[u8]], head: [u8], body: [[u8]], wanted: [u8]) {
 }
 
 // The reader finds a group's listing under its heading, and nothing else.
-proof fn under_heading(sections: [Section], which: Group) {
-  claim under(lines(sections), heading(which)) == listing(sections, which)
+proof fn under_heading(surveyed: Survey, sections: [Section], which: Group) {
+  claim under(lines(surveyed, sections), heading(which)) == listing(sections, which)
 
   wanted = heading(which)
-  top: [[u8]] = ["FLUE INSPECTION REPORT", "", verdict_line(sections)]
+  top: [[u8]] = ["FLUE INSPECTION REPORT", ""] + particulars(surveyed) + [verdict_line(sections)]
   under_block(top, "Reasons:", reasons(sections), wanted)
-  to_reasons = opening(sections) + reasons(sections)
+  to_reasons = opening(surveyed, sections) + reasons(sections)
 
   // Nothing is under the heading so far. Of the four groups, only its own then adds to it.
   prove under(to_reasons, wanted) == []
@@ -200,18 +205,18 @@ proof fn lines_read_back(report: [[u8]]) {
   if earlier.size > 0 { lines_read_back(earlier) }
 }
 
-proof fn no_line_is_forged(sections: [Section]) {
+proof fn no_line_is_forged(surveyed: Survey, sections: [Section]) {
   require every section in sections {
     every record in section.records { names.is_tidy(record.note) }
   }
 
-  claim text(sections).parts('\n') == lines(sections) + [""]
+  claim text(surveyed, sections).parts('\n') == lines(surveyed, sections) + [""]
 
   prove every section in sections { entry(section).all(line => not line.has('\n')) }
   prove every which: Group { group(sections, which).all(line => not line.has('\n')) }
   prove reasons(sections).all(line => not line.has('\n'))
-  prove opening(sections).all(line => not line.has('\n'))
+  prove opening(surveyed, sections).all(line => not line.has('\n'))
 
-  lines_read_back(lines(sections))
-  parts_join(lines(sections).join("\n"), '\n', "")
+  lines_read_back(lines(surveyed, sections))
+  parts_join(lines(surveyed, sections).join("\n"), '\n', "")
 }
