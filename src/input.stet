@@ -1,8 +1,9 @@
 // Reads the two files' formats. Neither has comments, and only a blank line is ever skipped, since
 // a line that went unread could be a required section or a defect.
+import time { Date }
 import unicode
 import ./names { Name }
-import ./survey { Finding, Record, Survey }
+import ./survey { Finding, Record, Survey, Visit }
 
 pub table Problem   | message: Str {
   control_character | "the line has a control character or a text direction mark"
@@ -15,6 +16,10 @@ pub table Problem   | message: Str {
   contradiction     | "the note contradicts satisfactory by saying defective, partly seen or inaccessible, so change the finding or reword the note"
   not_a_property    | "expected Property: ADDRESS"
   late_property     | "the Property line must be the first that isn't blank"
+  not_a_visit       | "expected Visit: DATE by INSPECTOR"
+  not_a_date        | "the date must be a real day, written YYYY-MM-DD"
+  early_visit       | "a visit's date must be later than that of the visit before"
+  before_any_visit  | "a record can't be above the first Visit line"
 }
 
 pub data BadLine { number: Int, text: Text, problem: Problem }
@@ -59,30 +64,41 @@ pub fn parse_names(text: Str) -> List<Name> {
   listed
 }
 
-// Reads the survey, which may name the property, and then has a record on each line.
+// Reads the survey, which may name the property, and then has a visit or a record on each line.
 pub fn parse_survey(text: Str) -> Survey {
   claim if succeeds { is_survey_in(text.lines(), result) }
   claim if succeeds {
     is_fit_survey(result.records) and has_no_contradiction(result.records)
   }
 
-  claim succeeds == is_valid_survey(text.lines())
+  claim succeeds == is_valid_up_to(text.lines(), text.lines().size)
 
   lines = text.lines()
   first_written = lines.find_where(line => not is_blank(line))
-  var survey = Survey { address: none, records: [] }, bad_lines = List<BadLine>()
+  first_visit = lines.find_where(line => kind_of(line) == :visit)
+  var survey = Survey { address: none, visits: [], records: [] }, bad_lines = List<BadLine>()
   for index, line in lines {
     invariant if bad_lines.is_empty() { is_survey_in(lines[..index], survey) }
-    invariant bad_lines.is_empty() == is_valid_survey(lines[..index])
+    invariant bad_lines.is_empty() == is_valid_up_to(lines, index)
 
     if is_blank(line) { continue }
+    last_date = survey.visits.last()?.date
     {
       match kind_of(line) {
         :property => {
           survey.address = parse_address(line)
           if first_written != index { fail Problem.late_property }
         }
-        :record => survey.records.push(parse_record(line))
+        :visit => {
+          visit = parse_visit(line)
+          survey.visits.push(visit)
+          if last_date is some(previous) and visit.date <= previous { fail Problem.early_visit }
+        }
+        :record => {
+          record = parse_record(line, last_date)
+          if first_visit is some(start) and index < start { fail Problem.before_any_visit }
+          survey.records.push(record)
+        }
       }
     } catch problem {
       bad_lines.push(BadLine { number: index + 1, text: line, problem })
@@ -93,14 +109,17 @@ pub fn parse_survey(text: Str) -> Survey {
   survey
 }
 
-type LineKind = property | record
+type LineKind = property | visit | record
 
 // A line with a bar is a record, whatever its section is called.
 fn kind_of(line: Str) -> LineKind {
   claim (result == :property) == is_property_line(line)
+  claim (result == :visit) == is_visit_line(line)
 
   if line.has('|') { return :record }
-  if names.single_spaced(line).lower_ascii().starts_with("property:") { :property } else { :record }
+  words = names.single_spaced(line).lower_ascii()
+  if words.starts_with("property:") { return :property }
+  if words.starts_with("visit:") { :visit } else { :record }
 }
 
 fn parse_address(line: Str) -> Text {
@@ -109,6 +128,18 @@ fn parse_address(line: Str) -> Text {
 
   if not is_printable(line) { fail Problem.control_character }
   after_word("property:", names.single_spaced(line)) else fail Problem.not_a_property
+}
+
+fn parse_visit(line: Str) -> Visit {
+  claim if succeeds { is_visit_in(line, result) and not result.inspector.has('\n') }
+  claim succeeds == (is_safe_text(line) and date_in(line) is not none)
+
+  if not is_printable(line) { fail Problem.control_character }
+  details = after_word("visit:", names.single_spaced(line)) else fail Problem.not_a_visit
+  (day, some(byline)) = details.cut(' ') else fail Problem.not_a_visit
+  date = Date.parse(day) else fail Problem.not_a_date
+  inspector = after_word("by", byline) else fail Problem.not_a_visit
+  Visit { date, inspector }
 }
 
 // Returns what follows the word and a space, if the text starts with those in any case and goes on.
@@ -136,8 +167,11 @@ fn is_reserved(name: Str) -> Bool {
   name == "(none)" or name.ends_with("(not on the required list)")
 }
 
-fn parse_record(line: Str) -> Record {
-  claim if succeeds { is_record_in(line, result) and is_fit_record(result) }
+fn parse_record(line: Str, date: Date?) -> Record {
+  claim if succeeds {
+    is_record_in(line, result) and result.date == date and is_fit_record(result)
+  }
+
   claim if succeeds { has_no_contradiction([result]) }
   claim succeeds == is_well_formed(line)
 
@@ -153,7 +187,7 @@ fn parse_record(line: Str) -> Record {
     finding_named(names.single_spaced(fields[1]).lower_ascii()) else fail Problem.unknown_finding
   note = if fields.size == 3 { names.single_spaced(fields[2]) } else { "" }
   if finding == :satisfactory and names_a_problem(note) { fail Problem.contradiction }
-  Record { section, finding, note }
+  Record { section, finding, note, date }
 }
 
 // This only looks for the words, so "not defective" counts and "couldn't get in" doesn't.
@@ -186,7 +220,10 @@ pub spec fn are_names_in(lines: [Str], listed: [Name]) -> Bool {
 
 // Whether the survey has all that the lines give, and nothing else.
 pub spec fn is_survey_in(lines: [Str], survey: Survey) -> Bool {
-  is_address_in(lines, survey.address) and are_records_in(lines, survey.records)
+  is_address_in(lines, survey.address)
+    and are_visits_in(lines, survey.visits)
+    and are_records_in(lines, survey.records)
+    and survey.records.map(record => record.date) == record_dates(lines)
 }
 
 spec fn is_address_in(lines: [Str], address: Text?) -> Bool {
@@ -196,6 +233,20 @@ spec fn is_address_in(lines: [Str], address: Text?) -> Bool {
     none => written.size == 0
   }
 }
+
+spec fn are_visits_in(lines: [Str], visits: [Visit]) -> Bool {
+  written = lines.filter(is_visit_line)
+  visits.size == written.size and every at, visit in visits { is_visit_in(written[at], visit) }
+}
+
+// For each record, the date of the nearest visit above it.
+spec fn record_dates(lines: [Str]) -> [Date?] {
+  last = lines.last() else return []
+  earlier = lines[..lines.size - 1]
+  record_dates(earlier) + if is_record_line(last) { [last_visit_date(earlier)] } else { [] }
+}
+
+spec fn last_visit_date(lines: [Str]) -> Date? { date_in(try lines.filter(is_visit_line).last()) }
 
 spec fn are_records_in(lines: [Str], records: [Record]) -> Bool {
   written = lines.filter(is_record_line)
@@ -213,7 +264,16 @@ spec fn is_property_line(line: Str) -> Bool {
     and names.single_spaced(line).lower_ascii().starts_with("property:")
 }
 
-spec fn is_record_line(line: Str) -> Bool { is_written(line) and not is_property_line(line) }
+spec fn is_visit_line(line: Str) -> Bool {
+  opaque
+  is_written(line)
+    and not line.has('|')
+    and names.single_spaced(line).lower_ascii().starts_with("visit:")
+}
+
+spec fn is_record_line(line: Str) -> Bool {
+  is_written(line) and not is_property_line(line) and not is_visit_line(line)
+}
 
 spec fn address_in(line: Str) -> [u8]? {
   opaque
@@ -221,17 +281,39 @@ spec fn address_in(line: Str) -> [u8]? {
   if words.size > 10 and words[..10].lower_ascii() == "property: " { words[10..] } else { none }
 }
 
-// Whether each line that isn't blank is well formed, and may come where it does.
-spec fn is_valid_survey(lines: [Str]) -> Bool {
-  every at, line in lines { may_follow(lines[..at], line) }
+// This is none unless the line is "Visit: YYYY-MM-DD by ", and then something more.
+spec fn date_in(line: Str) -> Date? {
+  opaque
+  words = names.single_spaced(line).bytes
+  if words.size <= 21 { return none }
+  if words[..7].lower_ascii() != "visit: " or words[17..21].lower_ascii() != " by " { return none }
+  Date.parse(words[7..17])
 }
 
-spec fn may_follow(earlier: [Str], line: Str) -> Bool {
+spec fn is_visit_in(line: Str, visit: Visit) -> Bool {
+  opaque
+  date_in(line) == visit.date and names.single_spaced(line).bytes[21..] == visit.inspector
+}
+
+// Whether each line before `end` is blank, or is well formed and may come where it does.
+spec fn is_valid_up_to(lines: [Str], end: Int) -> Bool {
+  every at, line in lines {
+    at >= end or may_follow(lines[..at], line, lines.any(is_visit_line))
+  }
+}
+
+spec fn may_follow(earlier: [Str], line: Str, has_visits: Bool) -> Bool {
+  if not is_written(line) { return true }
   if is_property_line(line) {
     return is_safe_text(line) and address_in(line) is not none and not earlier.any(is_written)
   }
 
-  not is_written(line) or is_well_formed(line)
+  if is_visit_line(line) {
+    date = date_in(line) else return false
+    return is_safe_text(line) and if last_visit_date(earlier) is some(previous) { previous < date }
+  }
+
+  is_well_formed(line) and if has_visits { earlier.any(is_visit_line) }
 }
 
 spec fn is_name_in(line: Str, name: Name) -> Bool {

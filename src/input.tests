@@ -1,4 +1,4 @@
-import ./samples { name, record }
+import ./samples { dated, january, name, record }
 
 fn problems_in(parse: fn() fails BadLines) -> List<(Int, Problem)> {
   parse() catch bad { return bad.lines.map(line => (line.number, line.problem)) }
@@ -163,4 +163,70 @@ test "a Property line can't come after any other" {
 test "a line with a bar is a record, whatever it starts with" {
   section = each("Property: east wall", "Visit: 2027-01-06 by Jo")
   expect parse_records("{section} | defective") == [record(section, :defective)]
+}
+
+test "a visit has the records down to the next, if any" {
+  text = """
+    Visit: 2027-01-06 by Jo
+    Pot | defective
+    Loft | inaccessible
+     vISIT:\t2027-01-07  BY \u{200b}Al  by  Roe
+    Visit: 2027-01-20 by Jo
+
+    Loft | satisfactory
+    """
+
+  expect parse_survey(text) == Survey {
+    address: none,
+    visits: [
+      Visit { date: january(6), inspector: "Jo" },
+      Visit { date: january(7), inspector: "Al by Roe" },
+      Visit { date: january(20), inspector: "Jo" },
+    ],
+    records: [
+      dated(6, "Pot", :defective),
+      dated(6, "Loft", :inaccessible),
+      dated(20, "Loft", :satisfactory),
+    ],
+  }
+}
+
+test "a Visit line needs a date, and an inspector that's safe to print" {
+  rest = each("", " 2027-01-06", " 2027-01-06 by", " 2027-01-06 by \u{200b}", " 2027-01-06 byJo")
+  expect survey_problems("Visit:{rest}") == [(1, :not_a_visit)]
+  expect survey_problems("Visit:2027-01-06 by Jo") == [(1, :not_a_visit)]
+  expect survey_problems("Visit: 2027-01-06 by Jo\u{202e}") == [(1, :control_character)]
+}
+
+test "a visit's date is a real day, written YYYY-MM-DD" {
+  real = each("2028-02-29", "2000-02-29", "0000-01-01", "9999-12-31")
+  expect "{parse_survey("Visit: {real} by Jo").visits[0].date}" == real
+
+  unreal = each("2027-02-29", "2100-02-29", "2027-04-31", "2027-13-01", "2027-01-00")
+  miswritten = each("2027-1-6", "20270106", "06-01-2027", "+027-01-06", "2027–01–06", "by")
+  expect survey_problems("Visit: {each(unreal, miswritten)} by Jo") == [(1, :not_a_date)]
+}
+
+test "a visit is later than the one before" {
+  first = "Visit: 2027-02-10 by Jo\nVisit: "
+  expect survey_problems("{first}{each("2027-02-10", "2027-01-31", "2026-12-31")} by Al")
+    == [(2, :early_visit)]
+  expect survey_problems("{first}{each("2027-02-11", "2027-03-01", "2028-01-01")} by Al") == []
+}
+
+test "no record is above the first visit, and no property below it" {
+  expect survey_problems("Pot | defective\nLoft | defective\nVisit: 2027-01-06 by Jo\nProperty: 14")
+    == [(1, :before_any_visit), (2, :before_any_visit), (4, :late_property)]
+}
+
+test "a bad Visit line doesn't make the lines below it bad" {
+  text = """
+    Visit: 2027-01-60 by Jo
+    Pot | defective
+    Visit: 2072-01-07 by Jo
+    Visit: 2027-01-08 by Jo
+    Visit: 2027-01-09 by Jo
+    """
+
+  expect survey_problems(text) == [(1, :not_a_date), (4, :early_visit)]
 }

@@ -299,6 +299,21 @@ test "a survey may name the property and have no visits" with scenarios {
   })
 }
 
+test "two visits on one day are refused" with scenarios {
+  records = """
+    Visit: 2027-01-20 by Inspector A
+    Loft | inaccessible | the hatch was locked
+    Visit: 2027-01-20 by Inspector B
+    Loft | satisfactory
+    """
+
+  with_files("Loft\n", records, () => {
+    expect run_command("sections survey") == refused([
+      "survey:3: a visit's date must be later than that of the visit before: \"Visit: 2027-01-20 by Inspector B\"",
+    ])
+  })
+}
+
 fn expect_agreement(visit: Visit) {
   with_files(visit.sections_file(), visit.survey_file(), () => {
     result = run_command("sections survey")

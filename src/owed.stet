@@ -4,7 +4,7 @@ part proofs/nothing_hidden, proofs/nothing_misplaced
 
 import ./input
 import ./names { Name }
-import ./survey { Finding, Group, Record, Required, Section, Survey }
+import ./survey { Finding, Group, Record, Required, Section, Survey, Visit }
 import ./verdict
 
 pub spec fn text(surveyed: Survey, sections: [Section]) -> [u8] {
@@ -27,9 +27,17 @@ pub spec fn opening(surveyed: Survey, sections: [Section]) -> [[u8]] {
 }
 
 pub spec fn particulars(surveyed: Survey) -> [[u8]] {
-  address = surveyed.address else return []
-  ["Property: " + address.bytes, ""]
+  property: [[u8]] = if surveyed.address is some(address) {
+    ["Property: " + address.bytes]
+  } else {
+    []
+  }
+
+  listed = property + surveyed.visits.map(visit_line)
+  if listed.size == 0 { [] } else { listed + [""] }
 }
+
+spec fn visit_line(visit: Visit) -> [u8] { "Visit: {visit.date} by {visit.inspector}" }
 
 pub spec fn verdict_line(sections: [Section]) -> [u8] {
   if is_clear(sections) { return "Verdict: CLEAR" }
@@ -86,39 +94,52 @@ pub spec fn belongs(section: Section, which: Group) -> Bool {
 
 // A section's name, and under it its own records and no others.
 pub spec fn entry(section: Section) -> [[u8]] {
+  ["  " + title(section)] + details(section).map(detail => "    " + detail)
+}
+
+spec fn details(section: Section) -> [[u8]] {
+  if section.records.all(record => record.date is none) { return undated_details(section) }
+  section.records.map(record => dated_detail(record, section))
+}
+
+pub spec fn undated_details(section: Section) -> [[u8]] {
   problems = section.records.filter(record => record.finding != :satisfactory)
   sound = section.records.filter(record => record.finding == :satisfactory)
-  ["  " + title(section)]
-    + if problems.size > 0 {
-      problems.map(problem) + sound.map(overruled)
-    } else {
-      sound.filter(record => record.note.size > 0).map(record => "    Note: " + record.note.bytes)
-    }
+  if problems.size > 0 {
+    (problems + sound).map(record => words(record, is_overruled: true))
+  } else {
+    sound.filter(record => record.note.size > 0).map(record => "Note: " + record.note.bytes)
+  }
+}
+
+pub spec fn dated_detail(record: Record, section: Section) -> [u8] {
+  stamp(record) + words(record, is_overruled: not belongs(section, :satisfactory))
+}
+
+spec fn stamp(record: Record) -> [u8] {
+  date = record.date else return ""
+  "{date}: "
 }
 
 pub spec fn title(section: Section) -> [u8] {
   section.name.text.bytes + if section.is_required { "" } else { " (not on the required list)" }
 }
 
-// The line that a record's problem has to get, with the inspector's note in it word for word.
-pub spec fn problem(record: Record) -> [u8] {
+// What the report has to say of a record, with the inspector's note in it word for word.
+pub spec fn words(record: Record, is_overruled: Bool) -> [u8] {
   is_noted = record.note.size > 0
   match record.finding {
-    :satisfactory => ""
-    :defective if is_noted => "    Defect: {record.note}"
-    :defective => "    Defect: no details were noted"
-    :partly_seen if is_noted => "    Only partly seen. What blocked the view: {record.note}"
-    :partly_seen => "    Only partly seen. What blocked the view was not noted."
-    :inaccessible if is_noted => "    Could not be seen. What blocked the view: {record.note}"
-    :inaccessible => "    Could not be seen. What blocked the view was not noted."
-  }
-}
-
-pub spec fn overruled(record: Record) -> [u8] {
-  if record.note.size > 0 {
-    "    A record that reported no problem is overruled. Its note: {record.note}"
-  } else {
-    "    A record that reported no problem is overruled."
+    :satisfactory if is_overruled and is_noted =>
+      "A record that reported no problem is overruled. Its note: {record.note}"
+    :satisfactory if is_overruled => "A record that reported no problem is overruled."
+    :satisfactory if is_noted => "Fully seen, and no fault was found. Note: {record.note}"
+    :satisfactory => "Fully seen, and no fault was found."
+    :defective if is_noted => "Defect: {record.note}"
+    :defective => "Defect: no details were noted"
+    :partly_seen if is_noted => "Only partly seen. What blocked the view: {record.note}"
+    :partly_seen => "Only partly seen. What blocked the view was not noted."
+    :inaccessible if is_noted => "Could not be seen. What blocked the view: {record.note}"
+    :inaccessible => "Could not be seen. What blocked the view was not noted."
   }
 }
 

@@ -27,6 +27,7 @@ fn particulars(surveyed: Survey) -> List<Text> {
 
   var lines = List<Text>()
   if surveyed.address is some(address) { lines.push("Property: {address}") }
+  lines += surveyed.visits.map(visit => "Visit: {visit.date} by {visit.inspector}")
   if not lines.is_empty() { lines.push("") }
   lines
 }
@@ -85,39 +86,57 @@ table heading(group: Group) -> Str {
   :satisfactory => "SATISFACTORY - fully seen, and no fault was found"
 }
 
-// Problems come first, so that the reader meets them before any record that they overrule.
 fn section_lines(section: Section) -> List<Text> {
   claim result == owed.entry(section)
 
-  problems = section.records.filter_map(problem_line)
-  sound = section.records.filter(record => record.finding == :satisfactory)
-  prove problems
-    == section.records.filter(record => record.finding != :satisfactory).map(owed.problem)
-
+  is_dated = section.records.any(record => record.date is not none)
+  details = if is_dated { dated_details(section) } else { undated_details(section) }
   var lines: List<Text> = ["  {title(section)}"]
-  lines += problems
-  if problems.is_empty() {
-    lines += sound
-      .filter(record => not record.note.is_empty())
-      .map(record => "    Note: {record.note}")
-  } else {
-    lines += sound.map(overruled_line)
-  }
-
+  lines += details.map(detail => "    {detail}")
   lines
 }
 
-fn problem_line(record: Record) -> Text? {
-  claim (result is none) == (record.finding == :satisfactory)
-  claim if result is some(line) { line == owed.problem(record) }
+fn dated_details(section: Section) -> List<Text> {
+  claim result == section.records.map(record => owed.dated_detail(record, section))
+
+  has_problem = section.group() != :satisfactory
+  section.records.map(record => stamp(record) + record_words(record, is_overruled: has_problem))
+}
+
+fn stamp(record: Record) -> Text {
+  date = record.date else return ""
+  "{date}: "
+}
+
+// Problems come first, so that the reader meets them before any record that they overrule.
+fn undated_details(section: Section) -> List<Text> {
+  claim result == owed.undated_details(section)
+
+  problems = section.records.filter(record => record.finding != :satisfactory)
+  sound = section.records.filter(record => record.finding == :satisfactory)
+  if problems.is_empty() {
+    return sound.filter(record => not record.note.is_empty()).map(record => "Note: {record.note}")
+  }
+
+  (problems + sound).map(record => record_words(record, is_overruled: true))
+}
+
+fn record_words(record: Record, is_overruled: Bool) -> Text {
+  claim result == owed.words(record, is_overruled)
 
   match record.finding {
-    :satisfactory => none
-    :defective if record.note.is_empty() => "    Defect: no details were noted"
-    :defective => "    Defect: {record.note}"
-    :partly_seen => "    Only partly seen. {obstruction(record.note)}"
-    :inaccessible => "    Could not be seen. {obstruction(record.note)}"
+    :satisfactory if is_overruled =>
+      "A record that reported no problem is overruled.{labeled("Its note", record.note)}"
+    :satisfactory => "Fully seen, and no fault was found.{labeled("Note", record.note)}"
+    :defective if record.note.is_empty() => "Defect: no details were noted"
+    :defective => "Defect: {record.note}"
+    :partly_seen => "Only partly seen. {obstruction(record.note)}"
+    :inaccessible => "Could not be seen. {obstruction(record.note)}"
   }
+}
+
+fn labeled(label: Str, note: Str) -> Text {
+  if note.is_empty() { "" } else { " {label}: {note}" }
 }
 
 fn obstruction(note: Str) -> Text {
@@ -126,13 +145,6 @@ fn obstruction(note: Str) -> Text {
   } else {
     "What blocked the view: {note}"
   }
-}
-
-fn overruled_line(record: Record) -> Text {
-  claim result == owed.overruled(record)
-
-  note = if record.note.is_empty() { "" } else { " Its note: {record.note}" }
-  "    A record that reported no problem is overruled.{note}"
 }
 
 fn title(section: Section) -> Text {

@@ -1,7 +1,8 @@
-import ./samples { name, record }
+import ./samples { dated, january, name, record }
+import ./survey { Visit }
 
 fn report_on(required: [Str], records: [Record]) -> Text {
-  render(Survey { address: none, records }, survey.gather(required.map(name), records))
+  render(Survey { address: none, visits: [], records }, survey.gather(required.map(name), records))
 }
 
 fn loft_lines(records: [Record]) -> List<Text> {
@@ -101,5 +102,37 @@ test "a problem with no note still appears" {
     "  Loft",
     "    Defect: no details were noted",
     "    Only partly seen. What blocked the view was not noted.",
+  ]
+}
+
+test "the property and the visits come before the verdict" {
+  visits = [
+    Visit { date: january(6), inspector: "Jo" },
+    Visit { date: january(20), inspector: "Al Roe" },
+  ]
+  surveyed = Survey { address: "14 Mill Lane", visits, records: [] }
+  expect lines(surveyed, survey.gather([name("Loft")], []))[..7] == [
+    "FLUE INSPECTION REPORT",
+    "",
+    "Property: 14 Mill Lane",
+    "Visit: 2027-01-06 by Jo",
+    "Visit: 2027-01-20 by Al Roe",
+    "",
+    "Verdict: NOT CLEAR - the survey is incomplete",
+  ]
+}
+
+test "with visits, every record has a dated line, in the survey's order" {
+  sound = [dated(6, "Loft", :satisfactory), dated(7, "Loft", :satisfactory, "swept")]
+  expect loft_lines(sound) == [
+    "  Loft",
+    "    2027-01-06: Fully seen, and no fault was found.",
+    "    2027-01-07: Fully seen, and no fault was found. Note: swept",
+  ]
+  expect loft_lines(sound + [dated(20, "Loft", :defective, "cracked")]) == [
+    "  Loft",
+    "    2027-01-06: A record that reported no problem is overruled.",
+    "    2027-01-07: A record that reported no problem is overruled. Its note: swept",
+    "    2027-01-20: Defect: cracked",
   ]
 }

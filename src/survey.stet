@@ -1,12 +1,16 @@
 // Gathers the survey's records by section, and decides which group each section belongs in.
+import time { Date }
 import ./names { Name }
 
 pub type Finding = satisfactory | defective | partly_seen | inaccessible
 
-// The note is empty if the inspector left none.
-pub data Record { section: Name, finding: Finding, note: Text }
+// The note is empty if the inspector left none. The date is that of the record's visit, and is none
+// in a survey that has no visits.
+pub data Record { section: Name, finding: Finding, note: Text, date: Date? }
 
-pub data Survey { address: Text?, records: List<Record> }
+pub data Visit { date: Date, inspector: Text }
+
+pub data Survey { address: Text?, visits: List<Visit>, records: List<Record> }
 
 // An empty list would make any flue clear without a look at it.
 pub type Required = List<Name> where it.size > 0

@@ -20,6 +20,11 @@ pub proof fn hides_nothing(required: Required, surveyed: Survey, sections: [Sect
   }
 }
 
+// The line that a defect or a blocked view has to get.
+spec fn problem(record: Record) -> [u8] {
+  "    " + stamp(record) + words(record, is_overruled: true)
+}
+
 // Whether the lines name the section, and show each of its problems.
 spec fn covers(report: [[u8]], section: Section) -> Bool {
   report.has("  " + title(section)) and every record in section.records {
