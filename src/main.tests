@@ -314,6 +314,62 @@ test "two visits on one day are refused" with scenarios {
   })
 }
 
+test "a return visit may settle one view, and find another blocked" with scenarios {
+  records = """
+    VISIT:  2028-02-28  BY  Inspector   A
+    Hearth | satisfactory
+    Loft | partly seen
+    Attic run | inaccessible | the hatch was locked
+    visit: 2028-02-29 by Inspector A
+    Visit: 2028-03-01 by Inspector B
+    hearth | inaccessible | boarded over
+    Loft | satisfactory
+    Loft | partly seen | boxes in the way
+    Attic run | defective | mortar missing
+    """
+
+  expected = """
+    FLUE INSPECTION REPORT
+
+    Visit: 2028-02-28 by Inspector A
+    Visit: 2028-02-29 by Inspector A
+    Visit: 2028-03-01 by Inspector B
+
+    Verdict: NOT CLEAR - defective, and the survey is incomplete
+
+    Reasons:
+      - Defect found: Attic run
+      - Could not be seen: Hearth
+      - Only partly seen: Loft
+      - No survey record: Pot
+
+    DEFECTIVE - a fault was found
+      Attic run
+        2028-02-28 (seen 2028-03-01): Could not be seen. What blocked the view: the hatch was locked
+        2028-03-01: Defect: mortar missing
+
+    INACCESSIBLE - not fully seen, so a fault can't be ruled out
+      Hearth
+        2028-02-28: A record that reported no problem is overruled.
+        2028-03-01: Could not be seen. What blocked the view: boarded over
+      Loft
+        2028-02-28: Only partly seen. What blocked the view was not noted.
+        2028-03-01: A record that reported no problem is overruled.
+        2028-03-01: Only partly seen. What blocked the view: boxes in the way
+
+    UNRECORDED - missing from the survey, so a fault can't be ruled out
+      Pot
+
+    SATISFACTORY - fully seen, and no fault was found
+      (none)
+
+    """
+
+  with_files("Hearth\nLoft\nAttic run\nPot\n", records, () => {
+    expect run_command("sections survey") == CommandResult { exit_code: 1, stdout: expected }
+  })
+}
+
 fn expect_agreement(visit: Visit) {
   with_files(visit.sections_file(), visit.survey_file(), () => {
     result = run_command("sections survey")

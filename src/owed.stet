@@ -2,6 +2,7 @@
 // no words or rules with report.stet and verdict.stet, so that one slip can't change both.
 part proofs/nothing_hidden, proofs/nothing_misplaced
 
+import ./history
 import ./input
 import ./names { Name }
 import ./survey { Finding, Group, Record, Required, Section, Survey, Visit }
@@ -113,12 +114,20 @@ pub spec fn undated_details(section: Section) -> [[u8]] {
 }
 
 pub spec fn dated_detail(record: Record, section: Section) -> [u8] {
-  stamp(record) + words(record, is_overruled: not belongs(section, :satisfactory))
+  is_overruled = any other in section.records {
+    history.stands(other, section.records)
+      or record.date is some(day) and history.stands_after(day, other, section.records)
+  }
+
+  stamp(record, section.records) + words(record, is_overruled)
 }
 
-spec fn stamp(record: Record) -> [u8] {
+spec fn stamp(record: Record, own: [Record]) -> [u8] {
   date = record.date else return ""
-  "{date}: "
+  match history.settlement(record, own) {
+    none => "{date}: "
+    some(later) => "{date} (seen {later}): "
+  }
 }
 
 pub spec fn title(section: Section) -> [u8] {
@@ -155,6 +164,9 @@ spec fn is_obstructed(section: Section) -> Bool {
   reports(section, :inaccessible) or reports(section, :partly_seen)
 }
 
+// Only what stands counts.
 spec fn reports(section: Section, finding: Finding) -> Bool {
-  any record in section.records { record.finding == finding }
+  any record in section.records {
+    record.finding == finding and history.stands(record, section.records)
+  }
 }

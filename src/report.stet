@@ -1,4 +1,6 @@
 // Words and lays out the homeowner's report.
+import time { Date }
+import ./history { History }
 import ./owed
 import ./survey { Group, Record, Section, Survey }
 import ./verdict { Concern, Verdict }
@@ -99,13 +101,18 @@ fn section_lines(section: Section) -> List<Text> {
 fn dated_details(section: Section) -> List<Text> {
   claim result == section.records.map(record => owed.dated_detail(record, section))
 
-  has_problem = section.group() != :satisfactory
-  section.records.map(record => stamp(record) + record_words(record, is_overruled: has_problem))
+  past = History.of(section.records)
+  has_problem = section.group() is :defective | :inaccessible
+  section.records.map(record => {
+    is_overruled = has_problem or record.date is some(day) and past.had_problem(day)
+    stamp(record, past.settled_on(record)) + record_words(record, is_overruled)
+  })
 }
 
-fn stamp(record: Record) -> Text {
+fn stamp(record: Record, settled_on: Date?) -> Text {
   date = record.date else return ""
-  "{date}: "
+  later = settled_on else return "{date}: "
+  "{date} (seen {later}): "
 }
 
 // Problems come first, so that the reader meets them before any record that they overrule.

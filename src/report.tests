@@ -136,3 +136,19 @@ test "with visits, every record has a dated line, in the survey's order" {
     "    2027-01-20: Defect: cracked",
   ]
 }
+
+test "a settled view keeps its line, and still overrules a sound record of its own visit" {
+  expect loft_lines([
+    dated(5, "Loft", :satisfactory),
+    dated(6, "Loft", :satisfactory),
+    dated(6, "Loft", :inaccessible, "hatch locked"),
+    dated(20, "Loft", :satisfactory),
+  ])
+    == [
+      "  Loft",
+      "    2027-01-05: Fully seen, and no fault was found.",
+      "    2027-01-06: A record that reported no problem is overruled.",
+      "    2027-01-06 (seen 2027-01-20): Could not be seen. What blocked the view: hatch locked",
+      "    2027-01-20: Fully seen, and no fault was found.",
+    ]
+}

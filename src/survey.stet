@@ -1,5 +1,6 @@
 // Gathers the survey's records by section, and decides which group each section belongs in.
 import time { Date }
+import ./history { History }
 import ./names { Name }
 
 pub type Finding = satisfactory | defective | partly_seen | inaccessible
@@ -19,20 +20,33 @@ pub data Section { name: Name, is_required: Bool, records: List<Record> }
 
 pub type Group = defective | inaccessible | unrecorded | satisfactory
 
-pub fn Section.has(self, finding: Finding) -> Bool {
-  @records.any(record => record.finding == finding)
+fn Section.has(self, finding: Finding) -> Bool { @records.any(record => record.finding == finding) }
+
+// Whether the section has that problem, and no later visit has settled it.
+pub fn Section.has_standing(self, problem: Finding) -> Bool {
+  proved require problem is :defective | :partly_seen | :inaccessible
+  claim result == any record in @records {
+    record.finding == problem and history.stands(record, @records)
+  }
+
+  if not @has(problem) { return false }
+  past = History.of(@records)
+  @records.any(record => record.finding == problem and past.settled_on(record) is none)
 }
 
-// The worst finding decides, so no record can cancel a defect or a blocked view.
+// The worst finding that stands decides, so a sound record can't outweigh one.
 pub fn Section.group(self) -> Group {
-  claim (result == :defective) == @records.any(record => record.finding == :defective)
+  claim (result == :defective) == any record in @records {
+    record.finding == :defective and history.stands(record, @records)
+  }
+
   claim (result == :unrecorded) == (@records.size == 0)
   claim (result == :satisfactory)
-    == (@records.size > 0 and @records.all(record => record.finding == :satisfactory))
+    == (@records.size > 0 and every record in @records { not history.stands(record, @records) })
 
-  if @has(:defective) { return :defective }
-  if @has(:inaccessible) or @has(:partly_seen) { return :inaccessible }
-  if @has(:satisfactory) { :satisfactory } else { :unrecorded }
+  if @has_standing(:defective) { return :defective }
+  if @has_standing(:inaccessible) or @has_standing(:partly_seen) { return :inaccessible }
+  if @records.is_empty() { :unrecorded } else { :satisfactory }
 }
 
 // Returns the required sections in the list's order, and then any others that the records name.

@@ -1,4 +1,4 @@
-import ./samples { name, record }
+import ./samples { dated, name, record }
 import ./survey { Finding }
 
 // The hearth is always satisfactory, and the loft is the other required section.
@@ -31,4 +31,11 @@ test "a misspelled name can't stand in for a section, or hide a problem in it" {
 
 test "a satisfactory section that wasn't required does no harm" {
   expect verdict_with([record("Loft", :satisfactory), record("Cowl", :satisfactory)]) == :clear
+}
+
+test "a return visit settles a blocked view only in the section that it saw" {
+  blocked = dated(6, "Loft", :inaccessible)
+  expect verdict_with([blocked, dated(20, "LOFT", :satisfactory)]) == :clear
+  expect verdict_with([blocked, dated(20, "Loft", :defective)]) == :defective
+  expect verdict_with([blocked, dated(20, "Lotf", :satisfactory)]) == :incomplete
 }

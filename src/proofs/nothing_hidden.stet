@@ -10,7 +10,9 @@ pub proof fn hides_nothing(required: Required, surveyed: Survey, sections: [Sect
     == verdict.is_seen_and_sound(required, records)
   claim every name in required { lines(surveyed, sections).has("  {name.text}") }
   claim every record in records {
-    record.finding == :satisfactory or lines(surveyed, sections).has(problem(record))
+    record.finding == :satisfactory
+      or lines(surveyed, sections)
+        .has(problem(record, records.filter(other => other.section.key == record.section.key)))
   }
 
   verdict.follows_the_records(required, records)
@@ -21,14 +23,14 @@ pub proof fn hides_nothing(required: Required, surveyed: Survey, sections: [Sect
 }
 
 // The line that a defect or a blocked view has to get.
-spec fn problem(record: Record) -> [u8] {
-  "    " + stamp(record) + words(record, is_overruled: true)
+spec fn problem(record: Record, own: [Record]) -> [u8] {
+  "    " + stamp(record, own) + words(record, is_overruled: true)
 }
 
 // Whether the lines name the section, and show each of its problems.
 spec fn covers(report: [[u8]], section: Section) -> Bool {
   report.has("  " + title(section)) and every record in section.records {
-    record.finding == :satisfactory or report.has(problem(record))
+    record.finding == :satisfactory or report.has(problem(record, section.records))
   }
 }
 

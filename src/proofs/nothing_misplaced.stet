@@ -23,7 +23,7 @@ pub proof fn misplaces_nothing(required: Required, surveyed: Survey, sections: [
   claim every name in required {
     if under(lines(surveyed, sections), heading(:satisfactory)).has("  {name.text}") {
       own = records.filter(record => record.section.key == name.key)
-      own.size > 0 and own.all(record => record.finding == :satisfactory)
+      own.size > 0 and every record in own { not history.stands(record, own) }
     }
   }
 

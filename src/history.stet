@@ -1,0 +1,104 @@
+// Works out which of a section's problems a later visit settled, and when.
+import time { Date }
+import ./survey { Record }
+
+// The dates of the visits that matter to one section. They're sorted, so that a long history
+// needn't be read again for each of its records.
+pub type History {
+  pub readonly records: [Record],
+  blocked_views: List<Date>,
+  full_views: List<Date>,
+}
+  claim @blocked_views.is_sorted() and @full_views.is_sorted()
+  claim every day: Date { @blocked_views.has(day) == is_blocked_on(day, @records) }
+  claim every day: Date { @full_views.has(day) == is_fully_seen_on(day, @records) }
+
+// The records are those of one section.
+pub fn History.of(records: [Record]) -> History {
+  claim result.records == records
+
+  blocked_views = dates_of(records, record => record.finding is :partly_seen | :inaccessible)
+  views = dates_of(records, record => record.finding is :satisfactory | :defective)
+  full_views = views.filter(day => last_up_to(blocked_views, day) != day)
+  History { records, blocked_views, full_views }
+}
+
+// Returns none if the record still stands, or isn't a problem.
+pub fn History.settled_on(self, record: Record) -> Date? {
+  claim result == settlement(record, @records)
+
+  match record.finding {
+    :partly_seen | :inaccessible => first_after(@full_views, try record.date)
+    :satisfactory | :defective => none
+  }
+}
+
+// Whether anything stood in the section at the end of that day's visit.
+pub fn History.had_problem(self, day: Date) -> Bool {
+  claim result == any record in @records { stands_after(day, record, @records) }
+
+  is_unsettled(@blocked_views, @full_views, day)
+}
+
+// If the latest problem was settled by that day, so was every earlier one of its kind.
+fn is_unsettled(found: [Date], settling: [Date], day: Date) -> Bool {
+  latest = last_up_to(found, day) else return false
+  settled = first_after(settling, latest) else return true
+  settled > day
+}
+
+fn dates_of(records: [Record], is_wanted: fn(Record) -> Bool) -> List<Date> {
+  records.filter_map(record => if is_wanted(record) { record.date } else { none }).sorted()
+}
+
+fn first_after(dates: [Date], day: Date) -> Date? {
+  dates.get(dates.partition_point(date => date <= day))
+}
+
+fn last_up_to(dates: [Date], day: Date) -> Date? {
+  dates.get(dates.partition_point(date => date <= day) - 1)
+}
+
+// The rest gives the rules in the ticket's words, for claims. `own` has one section's records.
+
+pub spec fn is_problem(record: Record) -> Bool {
+  record.finding is :defective | :partly_seen | :inaccessible
+}
+
+// Whether the record is a defect or a blocked view that no later visit settles.
+pub spec fn stands(record: Record, own: [Record]) -> Bool {
+  is_problem(record) and not any later in own { settles(later, record, own) }
+}
+
+// The date of the first visit that settles the record.
+pub spec fn settlement(record: Record, own: [Record]) -> Date? {
+  own.filter_map(later => if settles(later, record, own) { later.date } else { none }).min()
+}
+
+// Whether the record stands at the end of that day's visit.
+pub spec fn stands_after(day: Date, record: Record, own: [Record]) -> Bool {
+  is_problem(record)
+    and record.date is some(found)
+    and found <= day
+    and if settlement(record, own) is some(settled) { day < settled }
+}
+
+spec fn settles(later: Record, record: Record, own: [Record]) -> Bool {
+  (some(found), some(day)) = (record.date, later.date) else return false
+  found < day and match record.finding {
+    :partly_seen | :inaccessible => is_fully_seen_on(day, own)
+    :satisfactory | :defective => false
+  }
+}
+
+spec fn is_fully_seen_on(day: Date, own: [Record]) -> Bool {
+  not is_blocked_on(day, own) and any record in own {
+    record.date == day and record.finding is :satisfactory | :defective
+  }
+}
+
+spec fn is_blocked_on(day: Date, own: [Record]) -> Bool {
+  any record in own {
+    record.date == day and record.finding is :partly_seen | :inaccessible
+  }
+}
