@@ -1,15 +1,20 @@
 // Works out which of a section's problems a later visit settled, and when.
 import time { Date }
-import ./survey { Record }
+import ./survey { Finding, Record }
 
 // The dates of the visits that matter to one section. They're sorted, so that a long history
 // needn't be read again for each of its records.
 pub type History {
   pub readonly records: [Record],
+  defects: List<Date>,
+  repairs: List<Date>,
   blocked_views: List<Date>,
   full_views: List<Date>,
 }
+  claim @defects.is_sorted() and @repairs.is_sorted()
   claim @blocked_views.is_sorted() and @full_views.is_sorted()
+  claim every day: Date { @defects.has(day) == is_found_on(day, :defective, @records) }
+  claim every day: Date { @repairs.has(day) == is_found_on(day, :repaired, @records) }
   claim every day: Date { @blocked_views.has(day) == is_blocked_on(day, @records) }
   claim every day: Date { @full_views.has(day) == is_fully_seen_on(day, @records) }
 
@@ -17,10 +22,12 @@ pub type History {
 pub fn History.of(records: [Record]) -> History {
   claim result.records == records
 
+  defects = dates_of(records, record => record.finding == :defective)
+  repairs = dates_of(records, record => record.finding == :repaired)
   blocked_views = dates_of(records, record => record.finding is :partly_seen | :inaccessible)
   views = dates_of(records, record => record.finding is :satisfactory | :defective)
   full_views = views.filter(day => last_up_to(blocked_views, day) != day)
-  History { records, blocked_views, full_views }
+  History { records, defects, repairs, blocked_views, full_views }
 }
 
 // Returns none if the record still stands, or isn't a problem.
@@ -28,8 +35,9 @@ pub fn History.settled_on(self, record: Record) -> Date? {
   claim result == settlement(record, @records)
 
   match record.finding {
+    :defective => first_after(@repairs, try record.date)
     :partly_seen | :inaccessible => first_after(@full_views, try record.date)
-    :satisfactory | :defective => none
+    :satisfactory | :repaired => none
   }
 }
 
@@ -37,7 +45,7 @@ pub fn History.settled_on(self, record: Record) -> Date? {
 pub fn History.had_problem(self, day: Date) -> Bool {
   claim result == any record in @records { stands_after(day, record, @records) }
 
-  is_unsettled(@blocked_views, @full_views, day)
+  is_unsettled(@defects, @repairs, day) or is_unsettled(@blocked_views, @full_views, day)
 }
 
 // If the latest problem was settled by that day, so was every earlier one of its kind.
@@ -86,19 +94,21 @@ pub spec fn stands_after(day: Date, record: Record, own: [Record]) -> Bool {
 spec fn settles(later: Record, record: Record, own: [Record]) -> Bool {
   (some(found), some(day)) = (record.date, later.date) else return false
   found < day and match record.finding {
+    :defective => later.finding == :repaired
     :partly_seen | :inaccessible => is_fully_seen_on(day, own)
-    :satisfactory | :defective => false
+    :satisfactory | :repaired => false
   }
 }
 
 spec fn is_fully_seen_on(day: Date, own: [Record]) -> Bool {
-  not is_blocked_on(day, own) and any record in own {
-    record.date == day and record.finding is :satisfactory | :defective
-  }
+  (is_found_on(day, :satisfactory, own) or is_found_on(day, :defective, own))
+    and not is_blocked_on(day, own)
 }
 
 spec fn is_blocked_on(day: Date, own: [Record]) -> Bool {
-  any record in own {
-    record.date == day and record.finding is :partly_seen | :inaccessible
-  }
+  is_found_on(day, :partly_seen, own) or is_found_on(day, :inaccessible, own)
+}
+
+spec fn is_found_on(day: Date, finding: Finding, own: [Record]) -> Bool {
+  any record in own { record.date == day and record.finding == finding }
 }

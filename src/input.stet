@@ -12,8 +12,10 @@ pub table Problem   | message: Str {
   repeated_name     | "this section is already listed, and each needs a name of its own"
   reserved_name     | "a name can't be (none), or end in (not on the required list)"
   not_a_record      | "expected SECTION | FINDING, or SECTION | FINDING | NOTE"
-  unknown_finding   | "the finding must be satisfactory, defective, partly seen or inaccessible"
+  unknown_finding   | "the finding must be satisfactory, defective, partly seen or inaccessible, or repaired on a return visit"
   contradiction     | "the note contradicts satisfactory by saying defective, partly seen or inaccessible, so change the finding or reword the note"
+  unseen_repair     | "the note contradicts repaired by saying partly seen or inaccessible, so give the blocked view a record of its own or reword the note"
+  nothing_to_repair | "this section had no unrepaired defect from an earlier visit, so it can't be repaired"
   not_a_property    | "expected Property: ADDRESS"
   late_property     | "the Property line must be the first that isn't blank"
   not_a_visit       | "expected Visit: DATE by INSPECTOR"
@@ -77,6 +79,10 @@ pub fn parse_survey(text: Str) -> Survey {
   first_written = lines.find_where(line => not is_blank(line))
   first_visit = lines.find_where(line => kind_of(line) == :visit)
   var survey = Survey { address: none, visits: [], records: [] }, bad_lines = List<BadLine>()
+
+  // The keys of the sections in which a defect stood when this visit began, and where its records
+  // start.
+  var repairable = Set<Text>(), visit_start = 0
   for index, line in lines {
     invariant if bad_lines.is_empty() { is_survey_in(lines[..index], survey) }
     invariant bad_lines.is_empty() == is_valid_up_to(lines, index)
@@ -90,6 +96,8 @@ pub fn parse_survey(text: Str) -> Survey {
           if first_written != index { fail Problem.late_property }
         }
         :visit => {
+          end_visit(edit repairable, survey.records[visit_start..])
+          visit_start = survey.records.size
           visit = parse_visit(line)
           survey.visits.push(visit)
           if last_date is some(previous) and visit.date <= previous { fail Problem.early_visit }
@@ -97,6 +105,10 @@ pub fn parse_survey(text: Str) -> Survey {
         :record => {
           record = parse_record(line, last_date)
           if first_visit is some(start) and index < start { fail Problem.before_any_visit }
+          if record.finding == :repaired and not repairable.has(record.section.key) {
+            fail Problem.nothing_to_repair
+          }
+
           survey.records.push(record)
         }
       }
@@ -107,6 +119,17 @@ pub fn parse_survey(text: Str) -> Survey {
 
   if not bad_lines.is_empty() { fail BadLines { lines: bad_lines } }
   survey
+}
+
+// A repair doesn't cover a defect from its own visit, whichever was written first.
+fn end_visit(edit repairable: Set<Text>, records: [Record]) {
+  for record in records {
+    if record.finding == :repaired { _ = repairable.swap_remove(record.section.key) }
+  }
+
+  for record in records {
+    if record.finding == :defective { _ = repairable.add(record.section.key) }
+  }
 }
 
 type LineKind = property | visit | record
@@ -186,14 +209,21 @@ fn parse_record(line: Str, date: Date?) -> Record {
   finding =
     finding_named(names.single_spaced(fields[1]).lower_ascii()) else fail Problem.unknown_finding
   note = if fields.size == 3 { names.single_spaced(fields[2]) } else { "" }
-  if finding == :satisfactory and names_a_problem(note) { fail Problem.contradiction }
+  if finding == :satisfactory and mentions(note, ["defective", "partly seen", "inaccessible"]) {
+    fail Problem.contradiction
+  }
+
+  if finding == :repaired and mentions(note, ["partly seen", "inaccessible"]) {
+    fail Problem.unseen_repair
+  }
+
   Record { section, finding, note, date }
 }
 
 // This only looks for the words, so "not defective" counts and "couldn't get in" doesn't.
-fn names_a_problem(note: Str) -> Bool {
+fn mentions(note: Str, phrases: [Str]) -> Bool {
   folded = unicode.fold_full(names.visible_part(note))
-  ["defective", "partly seen", "inaccessible"].any(words => folded.contains(words))
+  phrases.any(words => folded.contains(words))
 }
 
 table finding_named(words: Str) -> Finding? {
@@ -201,6 +231,7 @@ table finding_named(words: Str) -> Finding? {
   "defective"    => :defective
   "partly seen"  => :partly_seen
   "inaccessible" => :inaccessible
+  "repaired"     => :repaired
   else           => none
 }
 
@@ -313,7 +344,32 @@ spec fn may_follow(earlier: [Str], line: Str, has_visits: Bool) -> Bool {
     return is_safe_text(line) and if last_visit_date(earlier) is some(previous) { previous < date }
   }
 
-  is_well_formed(line) and if has_visits { earlier.any(is_visit_line) }
+  is_well_formed(line)
+    and (if has_visits { earlier.any(is_visit_line) })
+    and if entry_in(line) is some((key, :repaired)) { had_defect(earlier, key) }
+}
+
+// Whether a defect stood in the section when the last visit began.
+spec fn had_defect(lines: [Str], key: [u8]) -> Bool {
+  last = lines.last() else return false
+  earlier = lines[..lines.size - 1]
+  if not is_visit_line(last) { return had_defect(earlier, key) }
+  last_visit_has(earlier, key, :defective)
+    or had_defect(earlier, key) and not last_visit_has(earlier, key, :repaired)
+}
+
+spec fn last_visit_has(lines: [Str], key: [u8], finding: Finding) -> Bool {
+  last = lines.last() else return false
+  if is_visit_line(last) { return false }
+  is_record_line(last) and entry_in(last) == (key, finding)
+    or last_visit_has(lines[..lines.size - 1], key, finding)
+}
+
+// The key of a record's section, and its finding.
+spec fn entry_in(line: Str) -> ([u8], Finding)? {
+  opaque
+  [section, words, ..] = line.split('|').list() else return none
+  (try key_in(section), try Finding.all.first_where(finding => says(words, finding)))
 }
 
 spec fn is_name_in(line: Str, name: Name) -> Bool {
@@ -345,6 +401,9 @@ spec fn is_well_formed(line: Str) -> Bool {
     and not (fields.size == 3
       and says(fields[1], :satisfactory)
       and tells_of_problem(names.single_spaced(fields[2])))
+    and not (fields.size == 3
+      and says(fields[1], :repaired)
+      and tells_of_blocked_view(names.single_spaced(fields[2])))
 }
 
 // Whether each line that isn't blank is a valid name, and no two name the same section.
@@ -381,13 +440,16 @@ spec fn says(field: Str, finding: Finding) -> Bool {
     :defective => words == "defective"
     :partly_seen => words == "partly seen"
     :inaccessible => words == "inaccessible"
+    :repaired => words == "repaired"
   }
 }
 
-// Whether no record calls a section satisfactory while its note says that it isn't.
+// Whether no record calls a section satisfactory while its note says that it isn't, or repaired
+// while its note says that the view was blocked.
 pub spec fn has_no_contradiction(records: [Record]) -> Bool {
   every record in records {
-    if record.finding == :satisfactory { not tells_of_problem(record.note) }
+    (if record.finding == :satisfactory { not tells_of_problem(record.note) })
+      and if record.finding == :repaired { not tells_of_blocked_view(record.note) }
   }
 }
 
@@ -396,6 +458,12 @@ spec fn tells_of_problem(note: Str) -> Bool {
   opaque
   words = unicode.fold_full(names.visible_part(note))
   words.contains("defective") or words.contains("partly seen") or words.contains("inaccessible")
+}
+
+spec fn tells_of_blocked_view(note: Str) -> Bool {
+  opaque
+  words = unicode.fold_full(names.visible_part(note))
+  words.contains("partly seen") or words.contains("inaccessible")
 }
 
 // What the report needs of the names, if a reader is to tell its sections apart.

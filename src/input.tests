@@ -230,3 +230,52 @@ test "a bad Visit line doesn't make the lines below it bad" {
 
   expect survey_problems(text) == [(1, :not_a_date), (4, :early_visit)]
 }
+
+// A survey whose visits are separated by "/", with ";" between the lines of each.
+fn visiting(visits: Str) -> Text {
+  var text = ""
+  for at, records in visits.split('/').list() {
+    text += "Visit: {january(at + 1)} by Jo\n{records.replace(";", "\n")}\n"
+  }
+
+  text
+}
+
+test "a repair needs a defect that stood in its section when the visit began" {
+  expect survey_problems(
+    visiting(
+      each(
+        "Jo's pot | defective / JO’S POT | Repaired",
+        "Pot | defective / / Pot | satisfactory / Pot | repaired",
+        "Pot | defective / Pot | repaired ; Pot | repaired",
+        "Pot | defective / Pot | defective ; Pot | repaired / Pot | repaired",
+        "Pot | defective / Pot | repaired ; Pot | defective / Pot | repaired",
+      )
+    )
+  ) == []
+}
+
+test "any other repair is refused" {
+  text = each(
+    "Pot | repaired",
+    "Pot | defective\nPot | repaired",
+    visiting("Pot | defective ; Pot | repaired"),
+    visiting("Pot | satisfactory ; Pot | inaccessible / Pot | repaired"),
+    visiting("Loft | defective / Pot | repaired"),
+    visiting("Pot | defective / Pot | repaired / Pot | repaired"),
+    visiting("Pot | defective / Pot | repaired / Pot | defective ; Pot | repaired"),
+  )
+  expect survey_problems(text) == [(text.lines().size, :nothing_to_repair)]
+}
+
+test "a repair isn't refused for a mistake in its Visit line" {
+  expect survey_problems("{visiting("Pot | defective")}Visit: soon\nPot | repaired")
+    == [(3, :not_a_visit)]
+}
+
+test "a repair's note can't tell of a blocked view, but may name the defect" {
+  start = "Pot | defective / Pot | repaired | "
+  refused = each("top PARTLY \t seen", "inacces\u{ad}sible", "not Inaccessible now")
+  expect survey_problems(visiting(start + refused)) == [(4, :unseen_repair)]
+  expect survey_problems(visiting(start + each("defective cowl replaced", "partly-seen"))) == []
+}

@@ -18,7 +18,7 @@ const program = "flue-report"
 data Options {
   // the sections that must be examined, one name on each line
   sections: cli.File,
-  // lines of SECTION | satisfactory, defective, partly seen or inaccessible | NOTE
+  // lines of SECTION | satisfactory, defective, partly seen, inaccessible or repaired | NOTE
   survey: cli.File,
 }
 

@@ -112,7 +112,7 @@ test "invisible characters can't indent a name, or pass for a note" with scenari
 test "each bad line is quoted, and there's no report" with scenarios {
   with_files("Loft\n", "Loft | satisfactory\nLoft | defectve | cracked\nPot\u{1b}[2J\n", () => {
     expect run_command("sections survey") == refused([
-      "survey:2: the finding must be satisfactory, defective, partly seen or inaccessible: \"Loft | defectve | cracked\"",
+      "survey:2: the finding must be satisfactory, defective, partly seen or inaccessible, or repaired on a return visit: \"Loft | defectve | cracked\"",
       "survey:3: the line has a control character or a text direction mark: \"Pot\u{fffd}[2J\"",
     ])
   })
@@ -135,7 +135,7 @@ test "a contradiction is quoted along with the survey's other bad lines" with sc
   line = "Loft | Satisfactory | upper half INACCESSIBLE, hatch locked"
   with_files("Hearth\nLoft\n", "Hearth | ok\n{line}\n", () => {
     expect run_command("sections survey") == refused([
-      "survey:1: the finding must be satisfactory, defective, partly seen or inaccessible: \"Hearth | ok\"",
+      "survey:1: the finding must be satisfactory, defective, partly seen or inaccessible, or repaired on a return visit: \"Hearth | ok\"",
       "survey:2: {contradiction}: \"{line}\"",
     ])
   })
@@ -180,7 +180,7 @@ test "a problem's note may use any finding's words" with scenarios {
 test "a refusal shows where an invisible character is" with scenarios {
   with_files("Loft\n", "Loft | satisfactory\u{200b}\n\u{feff}\n", () => {
     expect run_command("sections survey") == refused([
-      "survey:1: the finding must be satisfactory, defective, partly seen or inaccessible: \"Loft | satisfactory\u{fffd}\"",
+      "survey:1: the finding must be satisfactory, defective, partly seen or inaccessible, or repaired on a return visit: \"Loft | satisfactory\u{fffd}\"",
       "survey:2: expected SECTION | FINDING, or SECTION | FINDING | NOTE: \"\u{fffd}\"",
     ])
   })
@@ -367,6 +367,202 @@ test "a return visit may settle one view, and find another blocked" with scenari
 
   with_files("Hearth\nLoft\nAttic run\nPot\n", records, () => {
     expect run_command("sections survey") == CommandResult { exit_code: 1, stdout: expected }
+  })
+}
+
+test "a flue is clear once its defect is repaired and its attic seen, and keeps its history"
+    with scenarios {
+  records = """
+    Property: 14 Mill Lane
+    Visit: 2027-01-06 by Inspector A
+    Hearth | satisfactory | swept
+    Bedroom run | defective | liner cracked 2 m up
+    Attic run | inaccessible | the hatch was locked
+
+    Visit: 2027-01-20 by Inspector B
+    Bedroom run | repaired | defective liner replaced
+    Attic run | satisfactory
+    """
+
+  expected = """
+    FLUE INSPECTION REPORT
+
+    Property: 14 Mill Lane
+    Visit: 2027-01-06 by Inspector A
+    Visit: 2027-01-20 by Inspector B
+
+    Verdict: CLEAR
+
+    Reasons:
+      - Every required section was fully seen, and every recorded defect was repaired.
+
+    DEFECTIVE - a fault was found
+      (none)
+
+    INACCESSIBLE - not fully seen, so a fault can't be ruled out
+      (none)
+
+    UNRECORDED - missing from the survey, so a fault can't be ruled out
+      (none)
+
+    REPAIRED - a fault was found, and has been put right
+      Bedroom run
+        2027-01-06 (repaired 2027-01-20): Defect: liner cracked 2 m up
+        2027-01-20: Repaired: defective liner replaced
+
+    SATISFACTORY - fully seen, and no fault was found
+      Hearth
+        2027-01-06: Fully seen, and no fault was found. Note: swept
+      Attic run
+        2027-01-06 (seen 2027-01-20): Could not be seen. What blocked the view: the hatch was locked
+        2027-01-20: Fully seen, and no fault was found.
+
+    """
+
+  with_files("Hearth\nBedroom run\nAttic run\n", records, () => {
+    expect run_command("sections survey") == CommandResult { exit_code: 0, stdout: expected }
+  })
+}
+
+test "a sound record doesn't settle a defect, nor a repair a blocked view" with scenarios {
+  records = """
+    Visit: 2027-01-06 by Inspector A
+    Bedroom run | defective | liner cracked
+    Bend | defective | open joint
+    Bend | partly seen | a nest stopped the camera
+    Visit: 2027-01-20 by Inspector A
+    Bedroom run | satisfactory | looks sound
+    Bend | repaired
+    """
+
+  expected = """
+    FLUE INSPECTION REPORT
+
+    Visit: 2027-01-06 by Inspector A
+    Visit: 2027-01-20 by Inspector A
+
+    Verdict: NOT CLEAR - defective, and the survey is incomplete
+
+    Reasons:
+      - Defect found: Bedroom run
+      - Only partly seen: Bend
+
+    DEFECTIVE - a fault was found
+      Bedroom run
+        2027-01-06: Defect: liner cracked
+        2027-01-20: A record that reported no problem is overruled. Its note: looks sound
+
+    INACCESSIBLE - not fully seen, so a fault can't be ruled out
+      Bend
+        2027-01-06 (repaired 2027-01-20): Defect: open joint
+        2027-01-06: Only partly seen. What blocked the view: a nest stopped the camera
+        2027-01-20: Repaired: no details were noted
+
+    UNRECORDED - missing from the survey, so a fault can't be ruled out
+      (none)
+
+    SATISFACTORY - fully seen, and no fault was found
+      (none)
+
+    """
+
+  with_files("Bedroom run\nBend\n", records, () => {
+    expect run_command("sections survey") == CommandResult { exit_code: 1, stdout: expected }
+  })
+}
+
+test "a fault that remains after one repair is settled by the next" with scenarios {
+  records = """
+    Visit: 2027-01-06 by Inspector A
+    Child's room | satisfactory
+    Child's room | defective | two cracks
+    Pot | satisfactory
+    Cowl | defective | loose
+    Visit: 2027-02-01 by Inspector A
+    Child’s room | defective | the upper crack remains
+    Child’s room | Repaired | lower crack sealed
+    Pot | partly seen | ice on the roof
+    Cowl | repaired | refitted
+    Cowl | repaired | new strap
+    Visit: 2027-03-01 by Inspector B
+    Child's room | repaired | upper crack sealed
+    Child's room | satisfactory | smoke test passed
+    Pot | satisfactory
+    """
+
+  expected = """
+    FLUE INSPECTION REPORT
+
+    Visit: 2027-01-06 by Inspector A
+    Visit: 2027-02-01 by Inspector A
+    Visit: 2027-03-01 by Inspector B
+
+    Verdict: CLEAR
+
+    Reasons:
+      - Every required section was fully seen, and every recorded defect was repaired.
+
+    DEFECTIVE - a fault was found
+      (none)
+
+    INACCESSIBLE - not fully seen, so a fault can't be ruled out
+      (none)
+
+    UNRECORDED - missing from the survey, so a fault can't be ruled out
+      (none)
+
+    REPAIRED - a fault was found, and has been put right
+      Child's room
+        2027-01-06: A record that reported no problem is overruled.
+        2027-01-06 (repaired 2027-02-01): Defect: two cracks
+        2027-02-01 (repaired 2027-03-01): Defect: the upper crack remains
+        2027-02-01: Repaired: lower crack sealed
+        2027-03-01: Repaired: upper crack sealed
+        2027-03-01: Fully seen, and no fault was found. Note: smoke test passed
+      Cowl (not on the required list)
+        2027-01-06 (repaired 2027-02-01): Defect: loose
+        2027-02-01: Repaired: refitted
+        2027-02-01: Repaired: new strap
+
+    SATISFACTORY - fully seen, and no fault was found
+      Pot
+        2027-01-06: Fully seen, and no fault was found.
+        2027-02-01 (seen 2027-03-01): Only partly seen. What blocked the view: ice on the roof
+        2027-03-01: Fully seen, and no fault was found.
+
+    """
+
+  with_files("Child's room\nPot\n", records, () => {
+    expect run_command("sections survey") == CommandResult { exit_code: 0, stdout: expected }
+  })
+}
+
+test "a defect can't be repaired at the visit that found it" with scenarios {
+  records = """
+    Visit: 2027-01-06 by Inspector A
+    Pot | defective | loose cowl
+    Pot | repaired | cowl refitted
+    """
+
+  with_files("Pot\n", records, () => {
+    expect run_command("sections survey") == refused([
+      "survey:3: this section had no unrepaired defect from an earlier visit, so it can't be repaired: \"Pot | repaired | cowl refitted\"",
+    ])
+  })
+}
+
+test "a repair whose note tells of a blocked view is refused" with scenarios {
+  records = """
+    Visit: 2027-01-06 by Inspector A
+    Loft | defective | open joint
+    Visit: 2027-01-20 by Inspector A
+    Loft | repaired | joint sealed, upper half Inaccessible
+    """
+
+  with_files("Loft\n", records, () => {
+    expect run_command("sections survey") == refused([
+      "survey:4: the note contradicts repaired by saying partly seen or inaccessible, so give the blocked view a record of its own or reword the note: \"Loft | repaired | joint sealed, upper half Inaccessible\"",
+    ])
   })
 }
 

@@ -20,6 +20,7 @@ pub spec fn lines(surveyed: Survey, sections: [Section]) -> [[u8]] {
     + group(sections, :defective)
     + group(sections, :inaccessible)
     + group(sections, :unrecorded)
+    + group(sections, :repaired)
     + group(sections, :satisfactory)
 }
 
@@ -51,6 +52,10 @@ pub spec fn verdict_line(sections: [Section]) -> [u8] {
 }
 
 pub spec fn reasons(sections: [Section]) -> [[u8]] {
+  if is_clear(sections) and sections.any(has_repair) {
+    return ["  - Every required section was fully seen, and every recorded defect was repaired."]
+  }
+
   if is_clear(sections) {
     return ["  - Every required section was fully seen, and no defect was recorded."]
   }
@@ -66,12 +71,16 @@ spec fn naming(reason: [u8], sections: [Section]) -> [[u8]] {
 }
 
 pub spec fn group(sections: [Section], which: Group) -> [[u8]] {
-  ["", heading(which)] + listing(sections, which)
+  if listing(sections, which).size == 0 {
+    []
+  } else {
+    ["", heading(which)] + listing(sections, which)
+  }
 }
 
 spec fn listing(sections: [Section], which: Group) -> [[u8]] {
   members = sections.filter(section => belongs(section, which))
-  if members.size == 0 { ["  (none)"] } else { members.flat_map(entry) }
+  if members.size == 0 and which != :repaired { ["  (none)"] } else { members.flat_map(entry) }
 }
 
 pub spec fn heading(which: Group) -> [u8] {
@@ -79,6 +88,7 @@ pub spec fn heading(which: Group) -> [u8] {
     :defective => "DEFECTIVE - a fault was found"
     :inaccessible => "INACCESSIBLE - not fully seen, so a fault can't be ruled out"
     :unrecorded => "UNRECORDED - missing from the survey, so a fault can't be ruled out"
+    :repaired => "REPAIRED - a fault was found, and has been put right"
     :satisfactory => "SATISFACTORY - fully seen, and no fault was found"
   }
 }
@@ -89,7 +99,8 @@ pub spec fn belongs(section: Section, which: Group) -> Bool {
     :defective => has_defect
     :inaccessible => is_obstructed(section) and not has_defect
     :unrecorded => section.records.size == 0
-    :satisfactory => is_fully_seen(section) and not has_defect
+    :repaired => is_fully_seen(section) and not has_defect and has_repair(section)
+    :satisfactory => is_fully_seen(section) and not has_defect and not has_repair(section)
   }
 }
 
@@ -126,6 +137,7 @@ spec fn stamp(record: Record, own: [Record]) -> [u8] {
   date = record.date else return ""
   match history.settlement(record, own) {
     none => "{date}: "
+    some(later) if record.finding == :defective => "{date} (repaired {later}): "
     some(later) => "{date} (seen {later}): "
   }
 }
@@ -149,11 +161,13 @@ pub spec fn words(record: Record, is_overruled: Bool) -> [u8] {
     :partly_seen => "Only partly seen. What blocked the view was not noted."
     :inaccessible if is_noted => "Could not be seen. What blocked the view: {record.note}"
     :inaccessible => "Could not be seen. What blocked the view was not noted."
+    :repaired if is_noted => "Repaired: {record.note}"
+    :repaired => "Repaired: no details were noted"
   }
 }
 
 spec fn is_clear(sections: [Section]) -> Bool {
-  every section in sections { belongs(section, :satisfactory) }
+  every section in sections { is_fully_seen(section) and not reports(section, :defective) }
 }
 
 spec fn is_fully_seen(section: Section) -> Bool {
@@ -162,6 +176,10 @@ spec fn is_fully_seen(section: Section) -> Bool {
 
 spec fn is_obstructed(section: Section) -> Bool {
   reports(section, :inaccessible) or reports(section, :partly_seen)
+}
+
+spec fn has_repair(section: Section) -> Bool {
+  any record in section.records { record.finding == :repaired }
 }
 
 // Only what stands counts.

@@ -38,6 +38,10 @@ fn reasons(sections: [Section], overall: Verdict) -> List<Text> {
   proved require overall == verdict.decide(sections)
   claim result == owed.reasons(sections)
 
+  if overall == :clear and sections.any(section => section.group() == :repaired) {
+    return ["  - Every required section was fully seen, and every recorded defect was repaired."]
+  }
+
   if overall == :clear {
     return ["  - Every required section was fully seen, and no defect was recorded."]
   }
@@ -77,6 +81,7 @@ fn group_lines(sections: [Section], group: Group) -> List<Text> {
     if section.group() == group { listed += section_lines(section) }
   }
 
+  if listed.is_empty() and group == :repaired { return [] }
   if listed.is_empty() { listed.push("  (none)") }
   ["", heading(group)] + listed
 }
@@ -85,6 +90,7 @@ table heading(group: Group) -> Str {
   :defective    => "DEFECTIVE - a fault was found"
   :inaccessible => "INACCESSIBLE - not fully seen, so a fault can't be ruled out"
   :unrecorded   => "UNRECORDED - missing from the survey, so a fault can't be ruled out"
+  :repaired     => "REPAIRED - a fault was found, and has been put right"
   :satisfactory => "SATISFACTORY - fully seen, and no fault was found"
 }
 
@@ -112,7 +118,8 @@ fn dated_details(section: Section) -> List<Text> {
 fn stamp(record: Record, settled_on: Date?) -> Text {
   date = record.date else return ""
   later = settled_on else return "{date}: "
-  "{date} (seen {later}): "
+  how = if record.finding == :defective { "repaired" } else { "seen" }
+  "{date} ({how} {later}): "
 }
 
 // Problems come first, so that the reader meets them before any record that they overrule.
@@ -139,6 +146,8 @@ fn record_words(record: Record, is_overruled: Bool) -> Text {
     :defective => "Defect: {record.note}"
     :partly_seen => "Only partly seen. {obstruction(record.note)}"
     :inaccessible => "Could not be seen. {obstruction(record.note)}"
+    :repaired if record.note.is_empty() => "Repaired: no details were noted"
+    :repaired => "Repaired: {record.note}"
   }
 }
 

@@ -3,7 +3,7 @@ import time { Date }
 import ./history { History }
 import ./names { Name }
 
-pub type Finding = satisfactory | defective | partly_seen | inaccessible
+pub type Finding = satisfactory | defective | partly_seen | inaccessible | repaired
 
 // The note is empty if the inspector left none. The date is that of the record's visit, and is none
 // in a survey that has no visits.
@@ -18,7 +18,7 @@ pub type Required = List<Name> where it.size > 0
 
 pub data Section { name: Name, is_required: Bool, records: List<Record> }
 
-pub type Group = defective | inaccessible | unrecorded | satisfactory
+pub type Group = defective | inaccessible | unrecorded | repaired | satisfactory
 
 fn Section.has(self, finding: Finding) -> Bool { @records.any(record => record.finding == finding) }
 
@@ -41,11 +41,13 @@ pub fn Section.group(self) -> Group {
   }
 
   claim (result == :unrecorded) == (@records.size == 0)
-  claim (result == :satisfactory)
+  claim (result is :repaired | :satisfactory)
     == (@records.size > 0 and every record in @records { not history.stands(record, @records) })
+  claim if result is :repaired | :satisfactory { (result == :repaired) == @has(:repaired) }
 
   if @has_standing(:defective) { return :defective }
   if @has_standing(:inaccessible) or @has_standing(:partly_seen) { return :inaccessible }
+  if @has(:repaired) { return :repaired }
   if @records.is_empty() { :unrecorded } else { :satisfactory }
 }
 

@@ -18,7 +18,7 @@ pub fn raises(section: Section, concern: Concern) -> Bool {
 }
 
 pub fn decide(sections: [Section]) -> Verdict {
-  claim (result == :clear) == sections.all(section => section.group() == :satisfactory)
+  claim (result == :clear) == sections.all(section => section.group() is :repaired | :satisfactory)
 
   has_defect = sections.any(section => raises(section, :defect))
   has_gap = sections.any(section => {

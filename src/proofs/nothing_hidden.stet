@@ -22,7 +22,7 @@ pub proof fn hides_nothing(required: Required, surveyed: Survey, sections: [Sect
   }
 }
 
-// The line that a defect or a blocked view has to get.
+// The line that a defect, a blocked view or a repair has to get.
 spec fn problem(record: Record, own: [Record]) -> [u8] {
   "    " + stamp(record, own) + words(record, is_overruled: true)
 }

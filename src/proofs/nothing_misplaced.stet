@@ -23,7 +23,9 @@ pub proof fn misplaces_nothing(required: Required, surveyed: Survey, sections: [
   claim every name in required {
     if under(lines(surveyed, sections), heading(:satisfactory)).has("  {name.text}") {
       own = records.filter(record => record.section.key == name.key)
-      own.size > 0 and every record in own { not history.stands(record, own) }
+      own.size > 0 and every record in own {
+        record.finding != :defective and not history.stands(record, own)
+      }
     }
   }
 
@@ -113,14 +115,16 @@ proof fn under_heading(surveyed: Survey, sections: [Section], which: Group) {
   under_block(top, "Reasons:", reasons(sections), wanted)
   to_reasons = opening(surveyed, sections) + reasons(sections)
 
-  // Nothing is under the heading so far. Of the four groups, only its own then adds to it.
+  // Nothing is under the heading so far. Of the five groups, only its own then adds to it.
   prove under(to_reasons, wanted) == []
   under_group(to_reasons, sections, :defective, which)
   to_defective = to_reasons + group(sections, :defective)
   under_group(to_defective, sections, :inaccessible, which)
   to_inaccessible = to_defective + group(sections, :inaccessible)
   under_group(to_inaccessible, sections, :unrecorded, which)
-  under_group(to_inaccessible + group(sections, :unrecorded), sections, :satisfactory, which)
+  to_unrecorded = to_inaccessible + group(sections, :unrecorded)
+  under_group(to_unrecorded, sections, :repaired, which)
+  under_group(to_unrecorded + group(sections, :repaired), sections, :satisfactory, which)
 }
 
 proof fn under_group(earlier: [[u8]], sections: [Section], added: Group, which: Group) {
