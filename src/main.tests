@@ -1,6 +1,6 @@
 // These tests run the real main on a simulated machine.
 import server/scenarios { CommandResult, run_command, start_command, write_file }
-import ./model { Entry, Place, Seen, Visit }
+import ./model { Entry, Inspection, Place, Seen }
 
 fn with_files(sections: Str, records: [u8], scene: fn()) {
   scenarios.run(main, autostart: false, () => {
@@ -566,36 +566,74 @@ test "a repair whose note tells of a blocked view is refused" with scenarios {
   })
 }
 
-fn expect_agreement(visit: Visit) {
-  with_files(visit.sections_file(), visit.survey_file(), () => {
+fn expect_agreement(inspection: Inspection) {
+  with_files(inspection.sections_file(), inspection.survey_file(), () => {
     result = run_command("sections survey")
-    refusals = visit.entries.count(entry => entry.is_refused())
-    if refusals > 0 {
+    contradictions = inspection.entries.count(entry => entry.is_contradiction())
+    unseen_repairs = inspection.entries.count(entry => entry.is_unseen_repair())
+    var idle_repairs = 0
+    for at in 0..inspection.entries.size {
+      if inspection.is_idle_repair(at) { idle_repairs += 1 }
+    }
+
+    if contradictions + unseen_repairs + idle_repairs > 0 {
       expect (result.exit_code, result.stdout) == (2, "")
-      expect result.stderr.count(contradiction) == refusals
+      expect result.stderr.count(contradiction) == contradictions
+      expect result.stderr.count("the note contradicts repaired") == unseen_repairs
+      expect result.stderr.count("had no unrepaired defect") == idle_repairs
     } else {
-      exit_code = if visit.is_clear() { 0 } else { 1 }
-      expect result == CommandResult { exit_code, stdout: visit.report() }
+      exit_code = if inspection.is_clear() { 0 } else { 1 }
+      expect result == CommandResult { exit_code, stdout: inspection.report() }
     }
   })
+}
+
+// Rewords each note that would be refused, and makes a defect of each repair that would be.
+fn corrected(take inspection: Inspection) -> Inspection {
+  for edit entry in inspection.entries {
+    if entry.is_contradiction() or entry.is_unseen_repair() { entry.mentions = :sound }
+  }
+
+  for at in 0..inspection.entries.size {
+    if inspection.is_idle_repair(at) { inspection.entries[at].seen = :faulty }
+  }
+
+  inspection
 }
 
 test "the printed report agrees with a plain model" (
   first: Place,
   others: List<Place>,
   entries: List<Entry>,
+  has_address: Bool,
 ) with scenarios {
   var listed: List<Place> = [first]
   for place in others { listed.push_unique(place) }
 
-  // Most long surveys would be refused, so each is also tried with those notes reworded.
-  reworded = entries.map(entry => if entry.is_refused() {
-    Entry { ..entry, mentions: :sound }
-  } else {
-    entry
-  })
+  // Most long surveys would be refused, so each is also tried with its mistakes corrected.
+  inspection = Inspection { listed, entries, has_address, has_visits: each(false, true) }
+  expect_agreement(each(inspection, corrected(inspection)))
+}
 
-  expect_agreement(Visit { listed, entries: each(entries, reworded) })
+// Generated surveys seldom return to one section often enough to repair it twice.
+test "the model agrees on a long history of one section" (steps: List<(Seen, Bool)>)
+    with scenarios {
+  entries = steps.map(((seen, starts_visit)) => Entry { place: :bend, seen, starts_visit })
+  inspection = Inspection { listed: [:bend], entries, has_visits: true }
+  expect_agreement(each(inspection, corrected(inspection)))
+}
+
+test "the model agrees on every mix of findings at a return visit" with scenarios {
+  var entries: List<Entry> = [Entry { place: :bend, seen: each(Seen.all) }]
+  if each(false, true) { entries.push(Entry { place: :bend, seen: :hidden }) }
+
+  // Another section's entry starts the visit, so that it may have no record of the first.
+  entries.push(Entry { place: :cote, seen: :sound, starts_visit: true })
+  for seen in Seen.all {
+    if each(false, true) { entries.push(Entry { place: :bend, seen }) }
+  }
+
+  expect_agreement(Inspection { listed: [:bend], entries, has_visits: true })
 }
 
 // Generated surveys are seldom clear or complete, so this one reaches every verdict for certain.
@@ -611,5 +649,5 @@ test "the model agrees on every mix of findings for a section, beside a second o
 
   var listed: List<Place> = [:dotted_bend]
   if each(false, true) { listed.push(:bend) }
-  expect_agreement(Visit { listed, entries })
+  expect_agreement(Inspection { listed, entries })
 }

@@ -17,25 +17,33 @@ pub table Seen | word: Str {
   faulty       | "defective"
   in_part      | "partly seen"
   hidden       | "inaccessible"
+  mended       | "repaired"
 }
 
 // An untidy entry has other capitals and extra spaces. A note has the words of the finding that it
-// mentions.
+// mentions. If the inspection has visits, the first entry starts one, and any other may.
 pub data Entry {
   place: Place,
   seen: Seen,
   is_noted: Bool = true,
   mentions: Seen = :sound,
   is_untidy: Bool = false,
+  starts_visit: Bool = false,
 }
 
-pub data Visit { listed: List<Place>, entries: List<Entry> }
+pub data Inspection {
+  listed: List<Place>,
+  entries: List<Entry>,
+  has_address: Bool = false,
+  has_visits: Bool = false,
+}
 
-pub fn Visit.sections_file(self) -> Text { @listed.map(place => place.title).join("\n") }
+pub fn Inspection.sections_file(self) -> Text { @listed.map(place => place.title).join("\n") }
 
-pub fn Visit.survey_file(self) -> Text {
-  var text = ""
+pub fn Inspection.survey_file(self) -> Text {
+  var text = if @has_address { "\nproperty:  14 Mill Lane\n" } else { "" }
   for at, entry in @entries {
+    if @starts_visit(at) { text += "VISIT: {date_of(at)}  By Inspector {at}\n" }
     word = if entry.is_untidy { entry.seen.word.upper_ascii() } else { entry.seen.word }
     note = if entry.is_noted { " | {entry.note(at)}" } else { "" }
     line = "{entry.spelling()} | {word}{note}"
@@ -51,16 +59,91 @@ fn Entry.spelling(self) -> Str {
 
 fn Entry.note(self, at: Int) -> Text { "Note #{at}, {@mentions.word}?" }
 
-pub fn Entry.is_refused(self) -> Bool { @seen == :sound and @is_noted and @mentions != :sound }
-
-pub fn Visit.is_clear(self) -> Bool {
-  @entries.all(entry => entry.seen == :sound) and @listed.all(place => @is_recorded(place))
+fn Inspection.starts_visit(self, at: Int) -> Bool {
+  @has_visits and (at == 0 or @entries[at].starts_visit)
 }
 
-pub fn Visit.report(self) -> Text {
-  var text = "FLUE INSPECTION REPORT\n\nVerdict: {@verdict()}\n\nReasons:\n{@reasons()}"
-  for heading in [defective, inaccessible, unrecorded, satisfactory] {
+// A visit is known by the position of its first entry. With no visits, all entries are as one.
+fn Inspection.visit_of(self, at: Int) -> Int {
+  if at == 0 or @starts_visit(at) { at } else { @visit_of(at - 1) }
+}
+
+// Each is later than the last, though its month and its day may be smaller.
+fn date_of(visit: Int) -> Text {
+  "{2027 + visit / 2}-{if visit % 2 == 0 { "03-31" } else { "11-02" }}"
+}
+
+pub fn Entry.is_contradiction(self) -> Bool {
+  @seen == :sound and @is_noted and @mentions is :faulty | :in_part | :hidden
+}
+
+pub fn Entry.is_unseen_repair(self) -> Bool {
+  @seen == :mended and @is_noted and @mentions is :in_part | :hidden
+}
+
+// Whether this is a repair with no defect to settle.
+pub fn Inspection.is_idle_repair(self, at: Int) -> Bool {
+  entry = @entries[at]
+  if entry.seen != :mended or entry.is_unseen_repair() { return false }
+  for earlier in 0..at {
+    is_defect = @entries[earlier].seen == :faulty and @entries[earlier].place == entry.place
+    if is_defect and @settled_by(earlier) == @visit_of(at) { return false }
+  }
+
+  true
+}
+
+// The visit that settles an entry.
+fn Inspection.settled_by(self, at: Int) -> Int? {
+  entry = @entries[at]
+  for visit in at + 1..@entries.size {
+    if not @starts_visit(visit) { continue }
+    found = @found_in(visit, entry.place)
+    if entry.seen == :faulty and found.has(:mended) { return visit }
+
+    is_whole = found.any(seen => seen is :sound | :faulty)
+      and not found.any(seen => seen is :in_part | :hidden)
+    if entry.seen is :in_part | :hidden and is_whole { return visit }
+  }
+
+  none
+}
+
+fn Inspection.found_in(self, visit: Int, place: Place) -> List<Seen> {
+  var found = List<Seen>()
+  for at in visit..@entries.size {
+    if at > visit and @starts_visit(at) { break }
+    entry = @entries[at]
+    if entry.place == place and not entry.is_unseen_repair() { found.push(entry.seen) }
+  }
+
+  found
+}
+
+// The problems that stand at the end of a visit.
+fn Inspection.standing_after(self, visit: Int) -> List<Entry> {
+  var standing = List<Entry>()
+  for at, entry in @entries {
+    if entry.seen is :sound | :mended or @visit_of(at) > visit { continue }
+    if @settled_by(at) is some(later) and later <= visit { continue }
+    standing.push(entry)
+  }
+
+  standing
+}
+
+fn Inspection.standing(self) -> List<Entry> { @standing_after(@entries.size) }
+
+pub fn Inspection.is_clear(self) -> Bool {
+  @standing().is_empty() and @listed.all(place => @is_recorded(place))
+}
+
+pub fn Inspection.report(self) -> Text {
+  var text =
+    "FLUE INSPECTION REPORT\n\n{@particulars()}Verdict: {@verdict()}\n\nReasons:\n{@reasons()}"
+  for heading in [defective, inaccessible, unrecorded, repaired, satisfactory] {
     places = @places().filter(place => @heading_over(place) == heading)
+    if places.is_empty() and heading == repaired { continue }
     text += "\n{heading}\n"
     if places.is_empty() { text += "  (none)\n" }
     for place in places { text += "  {@title(place)}\n{@details(place)}" }
@@ -69,17 +152,32 @@ pub fn Visit.report(self) -> Text {
   text
 }
 
-fn Visit.verdict(self) -> Str {
-  if @is_clear() { return "CLEAR" }
-  if @entries.all(entry => entry.seen != :faulty) { return "NOT CLEAR - the survey is incomplete" }
+fn Inspection.particulars(self) -> Text {
+  var text = if @has_address { "Property: 14 Mill Lane\n" } else { "" }
+  for at in 0..@entries.size {
+    if @starts_visit(at) { text += "Visit: {date_of(at)} by Inspector {at}\n" }
+  }
 
-  is_complete = @entries.all(entry => entry.seen is :sound | :faulty)
-    and @listed.all(place => @is_recorded(place))
+  if text.is_empty() { "" } else { "{text}\n" }
+}
+
+fn Inspection.verdict(self) -> Str {
+  if @is_clear() { return "CLEAR" }
+  if @standing().all(entry => entry.seen != :faulty) {
+    return "NOT CLEAR - the survey is incomplete"
+  }
+
+  is_complete =
+    @standing().all(entry => entry.seen == :faulty) and @listed.all(place => @is_recorded(place))
   if is_complete { return "NOT CLEAR - defective" }
   "NOT CLEAR - defective, and the survey is incomplete"
 }
 
-fn Visit.reasons(self) -> Text {
+fn Inspection.reasons(self) -> Text {
+  if @is_clear() and @entries.any(entry => entry.seen == :faulty) {
+    return "  - Every required section was fully seen, and every recorded defect was repaired.\n"
+  }
+
   if @is_clear() {
     return "  - Every required section was fully seen, and no defect was recorded.\n"
   }
@@ -90,58 +188,92 @@ fn Visit.reasons(self) -> Text {
     + @reason("No survey record", place => not @is_recorded(place))
 }
 
-fn Visit.reason(self, words: Str, applies_to: fn(Place) -> Bool) -> Text {
+fn Inspection.reason(self, words: Str, applies_to: fn(Place) -> Bool) -> Text {
   @places().filter(applies_to).map(place => "  - {words}: {@title(place)}\n").join("")
 }
 
 const defective = "DEFECTIVE - a fault was found"
 const inaccessible = "INACCESSIBLE - not fully seen, so a fault can't be ruled out"
 const unrecorded = "UNRECORDED - missing from the survey, so a fault can't be ruled out"
+const repaired = "REPAIRED - a fault was found, and has been put right"
 const satisfactory = "SATISFACTORY - fully seen, and no fault was found"
 
-fn Visit.heading_over(self, place: Place) -> Str {
+fn Inspection.heading_over(self, place: Place) -> Str {
   if not @is_recorded(place) { return unrecorded }
-  if @entries.all(entry => entry.place != place or entry.seen == :sound) { return satisfactory }
-  if @has(place, :faulty) { defective } else { inaccessible }
+  if @has(place, :faulty) { return defective }
+  if @standing().any(entry => entry.place == place) { return inaccessible }
+  was_faulty = @entries.any(entry => entry.place == place and entry.seen == :faulty)
+  if was_faulty { repaired } else { satisfactory }
 }
 
-fn Visit.details(self, place: Place) -> Text {
+fn Inspection.details(self, place: Place) -> Text {
+  if @has_visits { return @history(place) }
+
   var problems = "", notes = "", overruled = ""
   for at, entry in @entries {
     if entry.place != place { continue }
-    note = entry.note(at)
-    blocked = if entry.is_noted { ": {note}" } else { " was not noted." }
-    match entry.seen {
-      :faulty if entry.is_noted => problems += "    Defect: {note}\n"
-      :faulty => problems += "    Defect: no details were noted\n"
-      :in_part => problems += "    Only partly seen. What blocked the view{blocked}\n"
-      :hidden => problems += "    Could not be seen. What blocked the view{blocked}\n"
-      :sound if entry.is_noted => {
-        notes += "    Note: {note}\n"
-        overruled += "    A record that reported no problem is overruled. Its note: {note}\n"
-      }
-      :sound => overruled += "    A record that reported no problem is overruled.\n"
-    }
+    line = "    {entry.words(at)}\n"
+    if entry.seen == :sound { overruled += line } else { problems += line }
+    if entry.is_noted { notes += "    Note: {entry.note(at)}\n" }
   }
 
   if problems.is_empty() { notes } else { problems + overruled }
 }
 
+fn Inspection.history(self, place: Place) -> Text {
+  var text = ""
+  for at, entry in @entries {
+    if entry.place != place { continue }
+    visit = @visit_of(at)
+    text += "    {date_of(visit)}"
+    if @settled_by(at) is some(later) {
+      text += " ({if entry.seen == :faulty { "repaired" } else { "seen" }} {date_of(later)})"
+    }
+
+    against = @standing_after(visit) + @standing()
+    if entry.seen == :sound and against.all(other => other.place != place) {
+      note = if entry.is_noted { " Note: {entry.note(at)}" } else { "" }
+      text += ": Fully seen, and no fault was found.{note}\n"
+    } else {
+      text += ": {entry.words(at)}\n"
+    }
+  }
+
+  text
+}
+
+// For a sound entry, these are the words that overrule it.
+fn Entry.words(self, at: Int) -> Text {
+  note = @note(at)
+  details = if @is_noted { note } else { "no details were noted" }
+  blocked = if @is_noted { ": {note}" } else { " was not noted." }
+  match @seen {
+    :faulty => "Defect: {details}"
+    :mended => "Repaired: {details}"
+    :in_part => "Only partly seen. What blocked the view{blocked}"
+    :hidden => "Could not be seen. What blocked the view{blocked}"
+    :sound if @is_noted => "A record that reported no problem is overruled. Its note: {note}"
+    :sound => "A record that reported no problem is overruled."
+  }
+}
+
 // The listed places, and then the others in the order that the survey first names them.
-fn Visit.places(self) -> List<Place> {
+fn Inspection.places(self) -> List<Place> {
   var places = copy @listed
   for entry in @entries { places.push_unique(entry.place) }
   places
 }
 
-fn Visit.title(self, place: Place) -> Text {
+fn Inspection.title(self, place: Place) -> Text {
   if @listed.has(place) { return place.title }
   first = @entries.first_where(entry => entry.place == place) else panic("it has to be recorded")
   "{first.spelling()} (not on the required list)"
 }
 
-fn Visit.is_recorded(self, place: Place) -> Bool { @entries.any(entry => entry.place == place) }
+fn Inspection.is_recorded(self, place: Place) -> Bool {
+  @entries.any(entry => entry.place == place)
+}
 
-fn Visit.has(self, place: Place, seen: Seen) -> Bool {
-  @entries.any(entry => entry.place == place and entry.seen == seen)
+fn Inspection.has(self, place: Place, seen: Seen) -> Bool {
+  @standing().any(entry => entry.place == place and entry.seen == seen)
 }

@@ -15,3 +15,19 @@ code=0
 test "$code" = 1
 test "$(grep -c 'Defect: cracked' out)" = "$count"
 test "$(grep -c 'What blocked the view: hatch locked' out)" = "$count"
+
+# One section is found defective and blocked at 100,000 visits, and settled at 100,000 more. This
+# would take far too long if each record were compared with every other.
+echo Loft > sections
+awk -v count="$count" 'BEGIN {
+  for (n = 0; n < count; n++) {
+    printf "Visit: %d-%02d-%02d by Jo\n", 2000 + int(n / 336), 1 + int(n / 28) % 12, 1 + n % 28
+    if (n % 2 == 0) print "Loft | defective\nLoft | inaccessible"
+    else print "Loft | repaired\nLoft | satisfactory"
+  }
+}' > survey
+"$PROGRAM" sections survey > out
+grep -qx 'Verdict: CLEAR' out
+test "$(grep -c '(repaired .*): Defect' out)" = "$((count / 2))"
+test "$(grep -c '(seen .*): Could not be seen' out)" = "$((count / 2))"
+test "$(grep -c ': Fully seen' out)" = "$((count / 2))"
