@@ -105,32 +105,32 @@ pub spec fn belongs(section: Section, which: Group) -> Bool {
 }
 
 // A section's name, and under it its own records and no others.
-pub spec fn entry(section: Section) -> [[u8]] {
-  ["  " + title(section)] + details(section).map(detail => "    " + detail)
-}
+pub spec fn entry(section: Section) -> [[u8]] { ["  " + title(section)] + details(section) }
 
 spec fn details(section: Section) -> [[u8]] {
-  if section.records.all(record => record.date is none) { return undated_details(section) }
-  section.records.map(record => dated_detail(record, section))
+  if section.records.all(record => record.date is none) { return undated_lines(section) }
+  section.records.map(record => dated_line(record, section))
 }
 
-pub spec fn undated_details(section: Section) -> [[u8]] {
+pub spec fn undated_lines(section: Section) -> [[u8]] {
   problems = section.records.filter(record => record.finding != :satisfactory)
   sound = section.records.filter(record => record.finding == :satisfactory)
   if problems.size > 0 {
-    (problems + sound).map(record => words(record, is_overruled: true))
+    problems.map(undated_line) + sound.map(undated_line)
   } else {
-    sound.filter(record => record.note.size > 0).map(record => "Note: " + record.note.bytes)
+    sound.filter(record => record.note.size > 0).map(record => "    Note: " + record.note.bytes)
   }
 }
 
-pub spec fn dated_detail(record: Record, section: Section) -> [u8] {
+spec fn undated_line(record: Record) -> [u8] { "    " + words(record, is_overruled: true) }
+
+pub spec fn dated_line(record: Record, section: Section) -> [u8] {
   is_overruled = any other in section.records {
     history.stands(other, section.records)
       or record.date is some(day) and history.stands_after(day, other, section.records)
   }
 
-  stamp(record, section.records) + words(record, is_overruled)
+  "    " + stamp(record, section.records) + words(record, is_overruled)
 }
 
 spec fn stamp(record: Record, own: [Record]) -> [u8] {

@@ -98,20 +98,19 @@ fn section_lines(section: Section) -> List<Text> {
   claim result == owed.entry(section)
 
   is_dated = section.records.any(record => record.date is not none)
-  details = if is_dated { dated_details(section) } else { undated_details(section) }
   var lines: List<Text> = ["  {title(section)}"]
-  lines += details.map(detail => "    {detail}")
+  lines += if is_dated { dated_lines(section) } else { undated_lines(section) }
   lines
 }
 
-fn dated_details(section: Section) -> List<Text> {
-  claim result == section.records.map(record => owed.dated_detail(record, section))
+fn dated_lines(section: Section) -> List<Text> {
+  claim result == section.records.map(record => owed.dated_line(record, section))
 
   past = History.of(section.records)
   has_problem = section.group() is :defective | :inaccessible
   section.records.map(record => {
     is_overruled = has_problem or record.date is some(day) and past.had_problem(day)
-    stamp(record, past.settled_on(record)) + record_words(record, is_overruled)
+    record_line(stamp(record, past.settled_on(record)), record, is_overruled)
   })
 }
 
@@ -123,31 +122,34 @@ fn stamp(record: Record, settled_on: Date?) -> Text {
 }
 
 // Problems come first, so that the reader meets them before any record that they overrule.
-fn undated_details(section: Section) -> List<Text> {
-  claim result == owed.undated_details(section)
+fn undated_lines(section: Section) -> List<Text> {
+  claim result == owed.undated_lines(section)
 
   problems = section.records.filter(record => record.finding != :satisfactory)
   sound = section.records.filter(record => record.finding == :satisfactory)
   if problems.is_empty() {
-    return sound.filter(record => not record.note.is_empty()).map(record => "Note: {record.note}")
+    return sound
+      .filter(record => not record.note.is_empty())
+      .map(record => "    Note: {record.note}")
   }
 
-  (problems + sound).map(record => record_words(record, is_overruled: true))
+  problems.map(record => record_line("", record, is_overruled: true))
+    + sound.map(record => record_line("", record, is_overruled: true))
 }
 
-fn record_words(record: Record, is_overruled: Bool) -> Text {
-  claim result == owed.words(record, is_overruled)
+fn record_line(when: Str, record: Record, is_overruled: Bool) -> Text {
+  claim result == "    " + when.bytes + owed.words(record, is_overruled)
 
   match record.finding {
     :satisfactory if is_overruled =>
-      "A record that reported no problem is overruled.{labeled("Its note", record.note)}"
-    :satisfactory => "Fully seen, and no fault was found.{labeled("Note", record.note)}"
-    :defective if record.note.is_empty() => "Defect: no details were noted"
-    :defective => "Defect: {record.note}"
-    :partly_seen => "Only partly seen. {obstruction(record.note)}"
-    :inaccessible => "Could not be seen. {obstruction(record.note)}"
-    :repaired if record.note.is_empty() => "Repaired: no details were noted"
-    :repaired => "Repaired: {record.note}"
+      "    {when}A record that reported no problem is overruled.{labeled("Its note", record.note)}"
+    :satisfactory => "    {when}Fully seen, and no fault was found.{labeled("Note", record.note)}"
+    :defective if record.note.is_empty() => "    {when}Defect: no details were noted"
+    :defective => "    {when}Defect: {record.note}"
+    :partly_seen => "    {when}Only partly seen. {obstruction(record.note)}"
+    :inaccessible => "    {when}Could not be seen. {obstruction(record.note)}"
+    :repaired if record.note.is_empty() => "    {when}Repaired: no details were noted"
+    :repaired => "    {when}Repaired: {record.note}"
   }
 }
 

@@ -29,7 +29,9 @@ pub fn Section.has_standing(self, problem: Finding) -> Bool {
     record.finding == problem and history.stands(record, @records)
   }
 
-  if not @has(problem) { return false }
+  first = @records.first_where(record => record.finding == problem) else return false
+  if first.date is none { return true }
+
   past = History.of(@records)
   @records.any(record => record.finding == problem and past.settled_on(record) is none)
 }
