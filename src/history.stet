@@ -22,11 +22,25 @@ pub type History {
 pub fn History.of(records: [Record]) -> History {
   claim result.records == records
 
-  defects = dates_of(records, record => record.finding == :defective)
-  repairs = dates_of(records, record => record.finding == :repaired)
-  blocked_views = dates_of(records, record => record.finding is :partly_seen | :inaccessible)
-  views = dates_of(records, record => record.finding is :satisfactory | :defective)
+  defects = dates_of(records, [:defective])
+  repairs = dates_of(records, [:repaired])
+  blocked_views = dates_of(records, [:partly_seen, :inaccessible])
+  views = dates_of(records, [:satisfactory, :defective])
   full_views = views.filter(day => last_up_to(blocked_views, day) != day)
+  prove every day: Date { blocked_views.has(day) == is_blocked_on(day, records) }
+  prove every day: Date {
+    views.has(day)
+      == (is_found_on(day, :satisfactory, records) or is_found_on(day, :defective, records))
+  }
+
+  prove every day: Date {
+    (last_up_to(blocked_views, day) == day) == blocked_views.has(day)
+  }
+
+  prove every day: Date {
+    full_views.has(day) == (views.has(day) and not blocked_views.has(day))
+  }
+
   History { records, defects, repairs, blocked_views, full_views }
 }
 
@@ -45,25 +59,66 @@ pub fn History.settled_on(self, record: Record) -> Date? {
 pub fn History.had_problem(self, day: Date) -> Bool {
   claim result == any record in @records { stands_after(day, record, @records) }
 
+  prove every record in @records {
+    if record.finding == :defective and record.date is some(date) {
+      @defects.has(date) and stands_after(day, record, @records) == is_open(date, @repairs, day)
+    }
+  }
+
+  prove every record in @records {
+    if record.finding is :partly_seen | :inaccessible and record.date is some(date) {
+      @blocked_views.has(date)
+        and stands_after(day, record, @records) == is_open(date, @full_views, day)
+    }
+  }
+
+  prove every date in @defects { is_found_on(date, :defective, @records) }
+  prove every date in @blocked_views { is_blocked_on(date, @records) }
   is_unsettled(@defects, @repairs, day) or is_unsettled(@blocked_views, @full_views, day)
 }
 
 // If the latest problem was settled by that day, so was every earlier one of its kind.
 fn is_unsettled(found: [Date], settling: [Date], day: Date) -> Bool {
+  proved require found.is_sorted() and settling.is_sorted()
+  claim result == any date in found { is_open(date, settling, day) }
+
   latest = last_up_to(found, day) else return false
   settled = first_after(settling, latest) else return true
   settled > day
 }
 
-fn dates_of(records: [Record], is_wanted: fn(Record) -> Bool) -> List<Date> {
-  records.filter_map(record => if is_wanted(record) { record.date } else { none }).sorted()
+spec fn is_open(found: Date, settling: [Date], day: Date) -> Bool {
+  found <= day and not any later in settling { found < later and later <= day }
+}
+
+fn dates_of(records: [Record], findings: [Finding]) -> List<Date> {
+  claim result.is_sorted()
+  claim every day: Date {
+    result.has(day) == any record in records { record.date == day and findings.has(record.finding) }
+  }
+
+  records
+    .filter_map(record => if findings.has(record.finding) { record.date } else { none })
+    .sorted()
 }
 
 fn first_after(dates: [Date], day: Date) -> Date? {
+  proved require dates.is_sorted()
+  claim if result is some(first) { dates.has(first) and day < first }
+  claim every date in dates {
+    if day < date { result is some(first) and first <= date }
+  }
+
   dates.get(dates.partition_point(date => date <= day))
 }
 
 fn last_up_to(dates: [Date], day: Date) -> Date? {
+  proved require dates.is_sorted()
+  claim if result is some(last) { dates.has(last) and last <= day }
+  claim every date in dates {
+    if date <= day { result is some(last) and date <= last }
+  }
+
   dates.get(dates.partition_point(date => date <= day) - 1)
 }
 
@@ -80,15 +135,26 @@ pub spec fn stands(record: Record, own: [Record]) -> Bool {
 
 // The date of the first visit that settles the record.
 pub spec fn settlement(record: Record, own: [Record]) -> Date? {
+  opaque
+
+  claim if result is some(first) {
+    any later in own { settles(later, record, own) and later.date == first }
+  }
+
+  claim every later in own {
+    if settles(later, record, own) {
+      result is some(first) and later.date is some(day) and first <= day
+    }
+  }
+
   own.filter_map(later => if settles(later, record, own) { later.date } else { none }).min()
 }
 
 // Whether the record stands at the end of that day's visit.
 pub spec fn stands_after(day: Date, record: Record, own: [Record]) -> Bool {
-  is_problem(record)
-    and record.date is some(found)
-    and found <= day
-    and if settlement(record, own) is some(settled) { day < settled }
+  is_problem(record) and record.date is some(found) and found <= day and not any later in own {
+    settles(later, record, own) and later.date is some(settled) and settled <= day
+  }
 }
 
 spec fn settles(later: Record, record: Record, own: [Record]) -> Bool {

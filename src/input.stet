@@ -73,6 +73,14 @@ pub fn parse_survey(text: Str) -> Survey {
     is_fit_survey(result.records) and has_no_contradiction(result.records)
   }
 
+  claim if succeeds {
+    is_fit_heading(result) and has_no_idle_repair(result.records)
+  }
+
+  claim if succeeds {
+    every record in result.records { (record.date is none) == (result.visits.size == 0) }
+  }
+
   claim succeeds == is_valid_up_to(text.lines(), text.lines().size)
 
   lines = text.lines()
@@ -84,13 +92,40 @@ pub fn parse_survey(text: Str) -> Survey {
   // start.
   var repairable = Set<Text>(), visit_start = 0
   for index, line in lines {
-    invariant if bad_lines.is_empty() { is_survey_in(lines[..index], survey) }
+    spec done = lines[..index]
+
+    invariant is_fit_heading(survey) and has_no_idle_repair(survey.records)
+    invariant every key in repairable { has_entry(survey.records, key, :defective) }
+    invariant if bad_lines.is_empty() {
+      every record in survey.records { (record.date is none) == not lines.any(is_visit_line) }
+    }
+
+    invariant 0 <= visit_start <= survey.records.size
+    invariant if bad_lines.is_empty() { is_address_in(done, survey.address) }
+    invariant if bad_lines.is_empty() { are_visits_in(done, survey.visits) }
+    invariant if bad_lines.is_empty() { are_records_in(done, survey.records) }
+    invariant if bad_lines.is_empty() {
+      survey.records.map(record => record.date) == record_dates(done)
+    }
+
+    invariant if bad_lines.is_empty() { is_last_visit(done, survey.records[visit_start..]) }
+    invariant if bad_lines.is_empty() {
+      every key: Text { repairable.has(key) == had_defect(done, key) }
+    }
+
     invariant bad_lines.is_empty() == is_valid_up_to(lines, index)
 
-    if is_blank(line) { continue }
     last_date = survey.visits.last()?.date
+    prove if bad_lines.is_empty() { last_date == last_visit_date(done) }
+    prove if is_written(line) { (first_written == index) == not done.any(is_written) }
+    prove if is_record_line(line) {
+      (first_visit is some(start) and index < start)
+        == (lines.any(is_visit_line) and not done.any(is_visit_line))
+    }
+
     {
       match kind_of(line) {
+        :blank => {}
         :property => {
           survey.address = parse_address(line)
           if first_written != index { fail Problem.late_property }
@@ -118,27 +153,47 @@ pub fn parse_survey(text: Str) -> Survey {
   }
 
   if not bad_lines.is_empty() { fail BadLines { lines: bad_lines } }
+  prove lines.any(is_visit_line) == (survey.visits.size > 0)
   survey
 }
 
 // A repair doesn't cover a defect from its own visit, whichever was written first.
 fn end_visit(edit repairable: Set<Text>, records: [Record]) {
-  for record in records {
+  claim every key: Text {
+    repairable.has(key)
+      == (has_entry(records, key, :defective)
+        or (old repairable).has(key) and not has_entry(records, key, :repaired))
+  }
+
+  for at, record in records {
+    invariant every key: Text {
+      repairable.has(key)
+        == ((old repairable).has(key) and not has_entry(records[..at], key, :repaired))
+    }
+
     if record.finding == :repaired { _ = repairable.swap_remove(record.section.key) }
   }
 
-  for record in records {
+  spec unrepaired = repairable
+  for at, record in records {
+    invariant every key: Text {
+      repairable.has(key) == (unrepaired.has(key) or has_entry(records[..at], key, :defective))
+    }
+
     if record.finding == :defective { _ = repairable.add(record.section.key) }
   }
 }
 
-type LineKind = property | visit | record
+type LineKind = blank | property | visit | record
 
 // A line with a bar is a record, whatever its section is called.
 fn kind_of(line: Str) -> LineKind {
+  claim (result == :blank) == not is_written(line)
+  claim (result == :record) == is_record_line(line)
   claim (result == :property) == is_property_line(line)
   claim (result == :visit) == is_visit_line(line)
 
+  if is_blank(line) { return :blank }
   if line.has('|') { return :record }
   words = names.single_spaced(line).lower_ascii()
   if words.starts_with("property:") { return :property }
@@ -167,6 +222,9 @@ fn parse_visit(line: Str) -> Visit {
 
 // Returns what follows the word and a space, if the text starts with those in any case and goes on.
 fn after_word(word: Str, text: Str) -> Text? {
+  proved require not word.has(' ')
+  claim result == text_after(word, text)
+
   (first, some(rest)) = text.cut(' ') else return none
   if first.lower_ascii() == word and not rest.is_empty() { rest } else { none }
 }
@@ -196,6 +254,12 @@ fn parse_record(line: Str, date: Date?) -> Record {
   }
 
   claim if succeeds { has_no_contradiction([result]) }
+  claim if succeeds {
+    entry_in(line) is some((key, finding))
+      and key == result.section.key
+      and finding == result.finding
+  }
+
   claim succeeds == is_well_formed(line)
 
   if not is_printable(line) { fail Problem.control_character }
@@ -308,22 +372,32 @@ spec fn is_record_line(line: Str) -> Bool {
 
 spec fn address_in(line: Str) -> [u8]? {
   opaque
-  words = names.single_spaced(line).bytes
-  if words.size > 10 and words[..10].lower_ascii() == "property: " { words[10..] } else { none }
+  text_after("property:", names.single_spaced(line))
 }
 
 // This is none unless the line is "Visit: YYYY-MM-DD by ", and then something more.
 spec fn date_in(line: Str) -> Date? {
   opaque
-  words = names.single_spaced(line).bytes
-  if words.size <= 21 { return none }
-  if words[..7].lower_ascii() != "visit: " or words[17..21].lower_ascii() != " by " { return none }
-  Date.parse(words[7..17])
+  details = try text_after("visit:", names.single_spaced(line))
+  if inspector_after_date(details) is none { return none }
+  Date.parse(details[..10])
 }
 
 spec fn is_visit_in(line: Str, visit: Visit) -> Bool {
   opaque
-  date_in(line) == visit.date and names.single_spaced(line).bytes[21..] == visit.inspector
+  details = text_after("visit:", names.single_spaced(line)) else return false
+  date_in(line) == visit.date and inspector_after_date(details) == visit.inspector
+}
+
+spec fn inspector_after_date(details: [u8]) -> [u8]? {
+  if details.size > 10 and details[10] == ' ' { text_after("by", details[11..]) } else { none }
+}
+
+// What's left after a word in any case, and a space. It's never empty.
+spec fn text_after(word: [u8], text: [u8]) -> [u8]? {
+  opaque
+  if text.size <= word.size + 1 or text[word.size] != ' ' { return none }
+  if text[..word.size].lower_ascii() == word { text[word.size + 1..] } else { none }
 }
 
 // Whether each line before `end` is blank, or is well formed and may come where it does.
@@ -363,6 +437,18 @@ spec fn last_visit_has(lines: [Str], key: [u8], finding: Finding) -> Bool {
   if is_visit_line(last) { return false }
   is_record_line(last) and entry_in(last) == (key, finding)
     or last_visit_has(lines[..lines.size - 1], key, finding)
+}
+
+spec fn is_last_visit(lines: [Str], records: [Record]) -> Bool {
+  every key: Text {
+    every finding: Finding {
+      has_entry(records, key, finding) == last_visit_has(lines, key, finding)
+    }
+  }
+}
+
+spec fn has_entry(records: [Record], key: [u8], finding: Finding) -> Bool {
+  any record in records { record.section.key == key and record.finding == finding }
 }
 
 // The key of a record's section, and its finding.
@@ -444,6 +530,13 @@ spec fn says(field: Str, finding: Finding) -> Bool {
   }
 }
 
+// Whether each repair is in a section that has a defect on record.
+pub spec fn has_no_idle_repair(records: [Record]) -> Bool {
+  every record in records {
+    if record.finding == :repaired { has_entry(records, record.section.key, :defective) }
+  }
+}
+
 // Whether no record calls a section satisfactory while its note says that it isn't, or repaired
 // while its note says that the view was blocked.
 pub spec fn has_no_contradiction(records: [Record]) -> Bool {
@@ -476,6 +569,12 @@ pub spec fn is_listable(name: Name) -> Bool {
   names.is_keyed(name)
     and name.text != "(none)"
     and not name.text.ends_with("(not on the required list)")
+}
+
+// What it needs of the lines at its top.
+pub spec fn is_fit_heading(survey: Survey) -> Bool {
+  (if survey.address is some(address) { not address.has('\n') })
+    and every visit in survey.visits { not visit.inspector.has('\n') }
 }
 
 // And what it needs of the records.

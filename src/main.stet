@@ -56,6 +56,10 @@ fn read_survey(path: Path) -> Survey {
     input.is_fit_survey(result.records) and input.has_no_contradiction(result.records)
   }
 
+  claim if succeeds {
+    input.is_fit_heading(result) and input.has_no_idle_repair(result.records)
+  }
+
   claim if fails { io.read_text failed _ or input.parse_survey failed _ }
 
   input.parse_survey(read(path)) catch BadLines(bad) { fail refusal(path, bad) }

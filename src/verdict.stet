@@ -61,4 +61,8 @@ pub proof fn follows_the_records(required: Required, records: [Record]) {
       or (any record in records {
         record.finding is :inaccessible | :partly_seen and stands(record, records)
       }))
+
+  sections = survey.gather(required, records)
+  prove sections.any(section => raises(section, :unrecorded))
+    == any name in required { not is_recorded(name, records) }
 }

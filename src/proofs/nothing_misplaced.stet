@@ -5,10 +5,10 @@ part of owed
 pub proof fn misplaces_nothing(required: Required, surveyed: Survey, sections: [Section]) {
   spec records = surveyed.records
 
-  require input.is_fit_list(required), input.is_fit_survey(records)
+  require input.is_fit_list(required), input.is_fit_survey(records), input.is_fit_heading(surveyed)
   require sections == survey.gather(required, records)
 
-  // No name or note can start a line of its own, such as a heading or a second verdict.
+  // No name, note or address can start a line of its own, such as a heading or a second verdict.
   claim text(surveyed, sections).parts('\n') == lines(surveyed, sections) + [""]
 
   // Each section is named once under its own group's heading, and under no other.
@@ -95,6 +95,13 @@ spec fn under(report: [[u8]], wanted: [u8]) -> [[u8]] {
 
 spec fn is_indented(line: [u8]) -> Bool { line.size > 0 and line[0] == ' ' }
 
+proof fn nothing_under(report: [[u8]], wanted: [u8]) {
+  require every line in report { not is_indented(line) }
+  claim under(report, wanted) == []
+
+  if report.size > 0 { nothing_under(report[..report.size - 1], wanted) }
+}
+
 // A blank line, a heading and its indented lines add to that heading, and to no other.
 proof fn under_block(earlier: [[u8]], head: [u8], body: [[u8]], wanted: [u8]) {
   require not is_indented(head), body.all(is_indented)
@@ -112,6 +119,8 @@ proof fn under_heading(surveyed: Survey, sections: [Section], which: Group) {
 
   wanted = heading(which)
   top: [[u8]] = ["FLUE INSPECTION REPORT", ""] + particulars(surveyed) + [verdict_line(sections)]
+  prove every line in top { not is_indented(line) }
+  nothing_under(top, wanted)
   under_block(top, "Reasons:", reasons(sections), wanted)
   to_reasons = opening(surveyed, sections) + reasons(sections)
 
@@ -210,6 +219,7 @@ proof fn lines_read_back(report: [[u8]]) {
 }
 
 proof fn no_line_is_forged(surveyed: Survey, sections: [Section]) {
+  require input.is_fit_heading(surveyed)
   require every section in sections {
     every record in section.records { names.is_tidy(record.note) }
   }
