@@ -124,6 +124,7 @@ fn main() -> u8 {
   sections = survey.gather(required, surveyed.records)
 
   // No claim here needs these lemmas. Using them proves that they apply to every report.
+  proof owed.forgives_nothing(required, surveyed.records, sections)
   proof owed.misplaces_nothing(required, surveyed, sections)
   proof owed.splits_nothing(required, surveyed.records, sections)
 
