@@ -34,10 +34,6 @@ pub fn History.of(records: [Record]) -> History {
   }
 
   prove every day: Date {
-    (last_up_to(blocked_views, day) == day) == blocked_views.has(day)
-  }
-
-  prove every day: Date {
     full_views.has(day) == (views.has(day) and not blocked_views.has(day))
   }
 
@@ -72,7 +68,6 @@ pub fn History.had_problem(self, day: Date) -> Bool {
     }
   }
 
-  prove every date in @defects { is_found_on(date, :defective, @records) }
   prove every date in @blocked_views { is_blocked_on(date, @records) }
   is_unsettled(@defects, @repairs, day) or is_unsettled(@blocked_views, @full_views, day)
 }

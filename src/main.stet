@@ -124,9 +124,9 @@ fn main() -> u8 {
   sections = survey.gather(required, surveyed.records)
 
   // No claim here needs these lemmas. Using them proves that they apply to every report.
-  proof owed.forgives_nothing(required, surveyed.records, sections)
-  proof owed.misplaces_nothing(required, surveyed, sections)
-  proof owed.splits_nothing(required, surveyed.records, sections)
+  proof owed.forgives_nothing(required, surveyed.records, sections)  // Nothing is wrongly cleared.
+  proof owed.misplaces_nothing(required, surveyed, sections)  // Each section is in its own group.
+  proof owed.splits_nothing(required, surveyed.records, sections)  // No section is shown as two.
 
   prove io.printed() == ""
   io.write_stdout(report.render(surveyed, sections)) catch e {
