@@ -618,6 +618,7 @@ test "the printed report agrees with a plain model" (
 // Generated surveys seldom return to one section often enough to repair it twice.
 test "the model agrees on a long history of one section" (steps: List<(Seen, Bool)>)
     with scenarios {
+  set_time_limit(120s)  // The model rereads the whole history for each record.
   entries = steps.map(((seen, starts_visit)) => Entry { place: :bend, seen, starts_visit })
   inspection = Inspection { listed: [:bend], entries, has_visits: true }
   expect_agreement(each(inspection, corrected(inspection)))
