@@ -1,7 +1,12 @@
 # Notes
 
 ## Open questions about the spec
-None.
+- **Should `--short` leave out a defect or a blocked view from an earlier visit?** Its ticket leaves
+  out every earlier line, but rules 4 and 5 say that these are always in the report, and SPEC.md
+  that "a known defect always appears". The ticket doesn't name those rules, so they win: `--short`
+  keeps each such line, settled or not, and doesn't count it as left out. Otherwise a cracked liner
+  that a later visit called satisfactory would be under DEFECTIVE with no word of the crack. To drop
+  the settled ones too, the owner would have to change rules 4 and 5.
 
 ## Rules that must always hold
 A defect or a blocked view *stands* until a later visit settles it, and never its own.
@@ -9,8 +14,8 @@ A defect or a blocked view *stands* until a later visit settles it, and never it
 1. My flue is never called clear if a required section wasn't recorded, or a blocked view stands.
 2. My flue is never called clear while a defect stands.
 3. A section in which a blocked view stands never reads as satisfactory.
-4. Every defect and blocked view ever recorded is in my report, settled or not, however incomplete
-   the survey, and whatever other records say about that section.
+4. Every defect and blocked view ever recorded is in my report, full or short, settled or not,
+   however incomplete the survey, and whatever other records say about that section.
 5. If the inspector noted what the defect was, or what blocked the view, my report says so.
 6. Every required section is in my report, in exactly one group.
 7. If every required section was seen and nothing stands, I'm told that the flue is clear. If not,
@@ -24,6 +29,10 @@ A defect or a blocked view *stands* until a later visit settles it, and never it
     a later visit sees the whole section.
 12. A survey with no `Property:` or `Visit:` line gives the report that it gave before there were
     such lines.
+13. The short report gives the same verdict, reasons and exit code as the full one, with each section
+    in the same group.
+14. The short report shows every record from each section's last visit, and tells me exactly how many
+    records it left out.
 
 ## Other rules that a user would notice
 - In a survey with no visits nothing is ever settled, so a section with both an `inaccessible` and a
