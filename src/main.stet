@@ -1,4 +1,4 @@
-// flue-report SECTIONS SURVEY
+// flue-report [--short] SECTIONS SURVEY
 //
 // Reads the two files, and prints the homeowner's report.
 import cli
@@ -7,7 +7,7 @@ import printf
 import unicode
 import ./input { BadLines }
 import ./owed
-import ./report
+import ./report { Length }
 import ./survey { Required, Survey }
 import ./verdict
 
@@ -20,6 +20,8 @@ data Options {
   sections: cli.File,
   // lines of SECTION | satisfactory, defective, partly seen, inaccessible or repaired | NOTE
   survey: cli.File,
+  // show only each section's last visit, and every earlier defect or blocked view
+  short: Bool,
 }
 
 Options is cli.Cli { sections as "SECTIONS", survey as "SURVEY" }
@@ -105,7 +107,11 @@ fn main() -> u8 {
           list_path == options.sections.path()
             and survey_path == options.survey.path()
             and input.has_no_contradiction(surveyed.records)
-            and io.printed() == owed.text(surveyed, survey.gather(required, surveyed.records))
+            and io.printed() == owed.text(
+              surveyed,
+              survey.gather(required, surveyed.records),
+              if options.short { :short } else { :full },
+            )
             and result == if verdict.is_seen_and_sound(required, surveyed.records) { 0 } else { 1 }
         }
       }
@@ -122,18 +128,19 @@ fn main() -> u8 {
 
   proof verdict.follows_the_records(required, surveyed.records)
   sections = survey.gather(required, surveyed.records)
+  length: Length = if options.short { :short } else { :full }
 
   // No claim here needs these lemmas. Using them proves that they apply to every report.
-  proof owed.forgives_nothing(required, surveyed.records, sections)  // Nothing is wrongly cleared.
-  proof owed.misplaces_nothing(required, surveyed, sections)  // Each section is in its own group.
-  proof owed.splits_nothing(required, surveyed.records, sections)  // No section is shown as two.
+  proof owed.forgives_nothing(required, surveyed.records, sections)   // Nothing is wrongly cleared.
+  proof owed.misplaces_nothing(required, surveyed, sections, length)  // No group is wrong.
+  proof owed.splits_nothing(required, surveyed.records, sections)     // No section is shown as two.
 
   prove io.printed() == ""
-  io.write_stdout(report.render(surveyed, sections)) catch e {
+  io.write_stdout(report.render(surveyed, sections, length)) catch e {
     complain("the report is incomplete: {e}")
     return 3
   }
 
-  prove io.printed() == owed.text(surveyed, sections)
+  prove io.printed() == owed.text(surveyed, sections, length)
   if verdict.decide(sections) == :clear { 0 } else { 1 }
 }

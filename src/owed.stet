@@ -5,23 +5,25 @@ part proofs/nothing_forgiven, proofs/nothing_hidden, proofs/nothing_misplaced
 import ./history
 import ./input
 import ./names { Name }
+import ./report { Length }
 import ./survey { Finding, Group, Record, Required, Section, Survey, Visit }
 import ./verdict
 
-pub spec fn text(surveyed: Survey, sections: [Section]) -> [u8] {
+pub spec fn text(surveyed: Survey, sections: [Section], length: Length) -> [u8] {
   opaque
-  lines(surveyed, sections).join("\n") + "\n"
+  lines(surveyed, sections, length).join("\n") + "\n"
 }
 
-pub spec fn lines(surveyed: Survey, sections: [Section]) -> [[u8]] {
+pub spec fn lines(surveyed: Survey, sections: [Section], length: Length) -> [[u8]] {
   opaque
   opening(surveyed, sections)
     + reasons(sections)
-    + group(sections, :defective)
-    + group(sections, :inaccessible)
-    + group(sections, :unrecorded)
-    + group(sections, :repaired)
-    + group(sections, :satisfactory)
+    + group(sections, :defective, length)
+    + group(sections, :inaccessible, length)
+    + group(sections, :unrecorded, length)
+    + group(sections, :repaired, length)
+    + group(sections, :satisfactory, length)
+    + closing(sections, length)
 }
 
 pub spec fn opening(surveyed: Survey, sections: [Section]) -> [[u8]] {
@@ -70,17 +72,18 @@ spec fn naming(reason: [u8], sections: [Section]) -> [[u8]] {
   sections.map(section => "  - " + reason + ": " + title(section))
 }
 
-pub spec fn group(sections: [Section], which: Group) -> [[u8]] {
-  if listing(sections, which).size == 0 {
+pub spec fn group(sections: [Section], which: Group, length: Length) -> [[u8]] {
+  if listing(sections, which, length).size == 0 {
     []
   } else {
-    ["", heading(which)] + listing(sections, which)
+    ["", heading(which)] + listing(sections, which, length)
   }
 }
 
-spec fn listing(sections: [Section], which: Group) -> [[u8]] {
+spec fn listing(sections: [Section], which: Group, length: Length) -> [[u8]] {
   members = sections.filter(section => belongs(section, which))
-  if members.size == 0 and which != :repaired { ["  (none)"] } else { members.flat_map(entry) }
+  if members.size == 0 and which != :repaired { return ["  (none)"] }
+  members.flat_map(member => entry(member, length))
 }
 
 pub spec fn heading(which: Group) -> [u8] {
@@ -105,11 +108,38 @@ pub spec fn belongs(section: Section, which: Group) -> Bool {
 }
 
 // A section's name, and under it its own records and no others.
-pub spec fn entry(section: Section) -> [[u8]] { ["  " + title(section)] + details(section) }
+pub spec fn entry(section: Section, length: Length) -> [[u8]] {
+  ["  " + title(section)] + details(section, length)
+}
 
-spec fn details(section: Section) -> [[u8]] {
+spec fn details(section: Section, length: Length) -> [[u8]] {
   if section.records.all(record => record.date is none) { return undated_lines(section) }
-  section.records.map(record => dated_line(record, section))
+  shown(section, length).map(record => dated_line(record, section))
+}
+
+pub spec fn shown(section: Section, length: Length) -> [Record] {
+  if length == :full { return section.records }
+  section.records.filter(record => history.is_problem(record) or is_latest(record, section))
+}
+
+// Whether no later visit has a record for the section.
+spec fn is_latest(record: Record, section: Section) -> Bool {
+  not any other in section.records {
+    record.date is some(day) and other.date is some(later) and day < later
+  }
+}
+
+pub spec fn closing(sections: [Section], length: Length) -> [[u8]] {
+  count = left_out(sections, length)
+  if count == 0 {
+    []
+  } else {
+    ["", "This is a short report. Earlier records left out: {count}"]
+  }
+}
+
+spec fn left_out(sections: [Section], length: Length) -> Int {
+  sections.sum(section => section.records.size - shown(section, length).size)
 }
 
 pub spec fn undated_lines(section: Section) -> [[u8]] {

@@ -5,14 +5,16 @@ import ./owed
 import ./survey { Group, Record, Section, Survey }
 import ./verdict { Concern, Verdict }
 
-pub fn render(surveyed: Survey, sections: [Section]) -> Text {
-  claim result == owed.text(surveyed, sections)
+pub type Length = full | short
 
-  lines(surveyed, sections).join("\n") + "\n"
+pub fn render(surveyed: Survey, sections: [Section], length: Length) -> Text {
+  claim result == owed.text(surveyed, sections, length)
+
+  lines(surveyed, sections, length).join("\n") + "\n"
 }
 
-fn lines(surveyed: Survey, sections: [Section]) -> List<Text> {
-  claim result == owed.lines(surveyed, sections)
+fn lines(surveyed: Survey, sections: [Section], length: Length) -> List<Text> {
+  claim result == owed.lines(surveyed, sections, length)
 
   overall = verdict.decide(sections)
   var lines: List<Text> = ["FLUE INSPECTION REPORT", ""]
@@ -20,7 +22,8 @@ fn lines(surveyed: Survey, sections: [Section]) -> List<Text> {
   lines += ["Verdict: {verdict_words(overall)}", "", "Reasons:"]
   prove lines == owed.opening(surveyed, sections)
   lines += reasons(sections, overall)
-  lines += Group.all.flat_map(group => group_lines(sections, group))
+  lines += Group.all.flat_map(group => group_lines(sections, group, length))
+  if length == :short { lines += closing(sections) }
   lines
 }
 
@@ -69,16 +72,16 @@ table concern_words(concern: Concern) -> Str {
   :unrecorded  => "No survey record"
 }
 
-fn group_lines(sections: [Section], group: Group) -> List<Text> {
-  claim result == owed.group(sections, group)
+fn group_lines(sections: [Section], group: Group, length: Length) -> List<Text> {
+  claim result == owed.group(sections, group, length)
 
   var listed = List<Text>()
   for at, section in sections {
     spec members = sections[..at].filter(done => owed.belongs(done, group))
 
-    invariant listed == members.flat_map(owed.entry)
+    invariant listed == members.flat_map(member => owed.entry(member, length))
 
-    if section.group() == group { listed += section_lines(section) }
+    if section.group() == group { listed += section_lines(section, length) }
   }
 
   if listed.is_empty() and group == :repaired { return [] }
@@ -94,24 +97,52 @@ table heading(group: Group) -> Str {
   :satisfactory => "SATISFACTORY - fully seen, and no fault was found"
 }
 
-fn section_lines(section: Section) -> List<Text> {
-  claim result == owed.entry(section)
+fn section_lines(section: Section, length: Length) -> List<Text> {
+  claim result == owed.entry(section, length)
 
   is_dated = section.records.any(record => record.date is not none)
   var lines: List<Text> = ["  {title(section)}"]
-  lines += if is_dated { dated_lines(section) } else { undated_lines(section) }
+  lines += if is_dated { dated_lines(section, length) } else { undated_lines(section) }
   lines
 }
 
-fn dated_lines(section: Section) -> List<Text> {
-  claim result == section.records.map(record => owed.dated_line(record, section))
+fn dated_lines(section: Section, length: Length) -> List<Text> {
+  claim result == owed.shown(section, length).map(record => owed.dated_line(record, section))
 
   past = History.of(section.records)
   has_problem = section.group() is :defective | :inaccessible
-  section.records.map(record => {
+  since = if length == :short { last_visit(section) } else { none }
+  section.records.filter_map(record => {
+    if is_left_out(record, since) { return none }
     is_overruled = has_problem or record.date is some(day) and past.had_problem(day)
     record_line(stamp(record, past.settled_on(record)), record, is_overruled)
   })
+}
+
+fn last_visit(section: Section) -> Date? { section.records.filter_map(record => record.date).max() }
+
+// A defect or a blocked view is never left out, however old it is, and even if it was settled.
+fn is_left_out(record: Record, since: Date?) -> Bool {
+  (some(date), some(first_shown)) = (record.date, since) else return false
+  date < first_shown and record.finding is :satisfactory | :repaired
+}
+
+fn closing(sections: [Section]) -> List<Text> {
+  claim result == owed.closing(sections, :short)
+
+  count = sections.sum(left_out_count)
+  if count == 0 {
+    []
+  } else {
+    ["", "This is a short report. Earlier records left out: {count}"]
+  }
+}
+
+fn left_out_count(section: Section) -> Int {
+  claim result == section.records.size - owed.shown(section, :short).size
+
+  since = last_visit(section)
+  section.records.count(record => is_left_out(record, since))
 }
 
 fn stamp(record: Record, settled_on: Date?) -> Text {

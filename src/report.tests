@@ -2,11 +2,15 @@ import ./samples { dated, january, name, record }
 import ./survey { Visit }
 
 fn report_on(required: [Str], records: [Record]) -> Text {
-  render(Survey { address: none, visits: [], records }, survey.gather(required.map(name), records))
+  render(
+    Survey { address: none, visits: [], records },
+    survey.gather(required.map(name), records),
+    :full,
+  )
 }
 
-fn loft_lines(records: [Record]) -> List<Text> {
-  section_lines(survey.gather([name("Loft")], records)[0])
+fn loft_lines(records: [Record], length: Length = :full) -> List<Text> {
+  section_lines(survey.gather([name("Loft")], records)[0], length)
 }
 
 test "a clear report says why, and shows that the other groups are empty" {
@@ -111,7 +115,7 @@ test "the property and the visits come before the verdict" {
     Visit { date: january(20), inspector: "Al Roe" },
   ]
   surveyed = Survey { address: "14 Mill Lane", visits, records: [] }
-  expect lines(surveyed, survey.gather([name("Loft")], []))[..7] == [
+  expect lines(surveyed, survey.gather([name("Loft")], []), :full)[..7] == [
     "FLUE INSPECTION REPORT",
     "",
     "Property: 14 Mill Lane",
@@ -151,4 +155,10 @@ test "a settled view keeps its line, and still overrules a sound record of its o
       "    2027-01-06 (seen 2027-01-20): Could not be seen. What blocked the view: hatch locked",
       "    2027-01-20: Fully seen, and no fault was found.",
     ]
+}
+
+test "a section's last visit is found by its date, and not by the order of the records" {
+  records = [dated(20, "Loft", :satisfactory, "swept"), dated(6, "Loft", :satisfactory)]
+  expect loft_lines(each(records, records.reversed()), :short)
+    == ["  Loft", "    2027-01-20: Fully seen, and no fault was found. Note: swept"]
 }

@@ -1,24 +1,29 @@
 // Shows that the report leaves out nothing that the inspector wrote.
 part of owed
 
-pub proof fn hides_nothing(required: Required, surveyed: Survey, sections: [Section]) {
+pub proof fn hides_nothing(
+  required: Required,
+  surveyed: Survey,
+  sections: [Section],
+  length: Length,
+) {
   spec records = surveyed.records
 
   require sections == survey.gather(required, records)
 
-  claim (lines(surveyed, sections)[2 + particulars(surveyed).size] == "Verdict: CLEAR")
+  claim (lines(surveyed, sections, length)[2 + particulars(surveyed).size] == "Verdict: CLEAR")
     == verdict.is_seen_and_sound(required, records)
-  claim every name in required { lines(surveyed, sections).has("  {name.text}") }
+  claim every name in required { lines(surveyed, sections, length).has("  {name.text}") }
   claim every record in records {
     record.finding == :satisfactory
-      or lines(surveyed, sections)
+      or lines(surveyed, sections, length)
         .has(problem(record, records.filter(other => other.section.key == record.section.key)))
   }
 
   verdict.follows_the_records(required, records)
   prove is_clear(sections) == (verdict.decide(sections) == :clear)
-  prove every section in sections { covers(lines(surveyed, sections), section) } by {
-    is_covered(surveyed, sections, section)
+  prove every section in sections { covers(lines(surveyed, sections, length), section) } by {
+    is_covered(surveyed, sections, section, length)
   }
 }
 
@@ -34,13 +39,13 @@ spec fn covers(report: [[u8]], section: Section) -> Bool {
   }
 }
 
-proof fn is_covered(surveyed: Survey, sections: [Section], section: Section) {
+proof fn is_covered(surveyed: Survey, sections: [Section], section: Section, length: Length) {
   require sections.has(section)
-  claim covers(lines(surveyed, sections), section)
+  claim covers(lines(surveyed, sections, length), section)
 
-  prove covers(entry(section), section)
+  prove covers(entry(section, length), section)
   prove every which: Group {
-    if belongs(section, which) { covers(group(sections, which), section) }
+    if belongs(section, which) { covers(group(sections, which, length), section) }
   }
 }
 

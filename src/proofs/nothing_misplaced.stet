@@ -2,26 +2,31 @@
 // found in the wrong group, or twice.
 part of owed
 
-pub proof fn misplaces_nothing(required: Required, surveyed: Survey, sections: [Section]) {
+pub proof fn misplaces_nothing(
+  required: Required,
+  surveyed: Survey,
+  sections: [Section],
+  length: Length,
+) {
   spec records = surveyed.records
 
   require input.is_fit_list(required), input.is_fit_survey(records), input.is_fit_heading(surveyed)
   require sections == survey.gather(required, records)
 
   // No name, note or address can start a line of its own, such as a heading or a second verdict.
-  claim text(surveyed, sections).parts('\n') == lines(surveyed, sections) + [""]
+  claim text(surveyed, sections, length).parts('\n') == lines(surveyed, sections, length) + [""]
 
   // Each section is named once under its own group's heading, and under no other.
   claim every section in sections {
     every which: Group {
-      under(lines(surveyed, sections), heading(which)).count_of("  " + title(section))
+      under(lines(surveyed, sections, length), heading(which)).count_of("  " + title(section))
         == if section.group() == which { 1 } else { 0 }
     }
   }
 
   // A required name is only found under Satisfactory if all of that section was seen, and is sound.
   claim every name in required {
-    if under(lines(surveyed, sections), heading(:satisfactory)).has("  {name.text}") {
+    if under(lines(surveyed, sections, length), heading(:satisfactory)).has("  {name.text}") {
       own = records.filter(record => record.section.key == name.key)
       own.size > 0 and every record in own {
         record.finding != :defective and not history.stands(record, own)
@@ -33,25 +38,25 @@ pub proof fn misplaces_nothing(required: Required, surveyed: Survey, sections: [
     every record in section.records { records.has(record) }
   }
 
-  no_line_is_forged(surveyed, sections)
+  no_line_is_forged(surveyed, sections, length)
   titles_are_distinct(required, records, sections)
   prove every section in sections {
     every which: Group {
-      under(lines(surveyed, sections), heading(which)).count_of("  " + title(section))
+      under(lines(surveyed, sections, length), heading(which)).count_of("  " + title(section))
         == if section.group() == which { 1 } else { 0 }
     }
   } by {
-    under_heading(surveyed, sections, which)
-    count_in_listing(sections, section, which)
+    under_heading(surveyed, sections, which, length)
+    count_in_listing(sections, section, which, length)
   }
 
   prove every section in sections {
-    if under(lines(surveyed, sections), heading(:satisfactory)).has("  " + title(section)) {
+    if under(lines(surveyed, sections, length), heading(:satisfactory)).has("  " + title(section)) {
       section.group() == :satisfactory
     }
   } by {
     count_of_positive(
-      under(lines(surveyed, sections), heading(:satisfactory)),
+      under(lines(surveyed, sections, length), heading(:satisfactory)),
       "  " + title(section),
     )
   }
@@ -114,8 +119,8 @@ proof fn under_block(earlier: [[u8]], head: [u8], body: [[u8]], wanted: [u8]) {
 }
 
 // The reader finds a group's listing under its heading, and nothing else.
-proof fn under_heading(surveyed: Survey, sections: [Section], which: Group) {
-  claim under(lines(surveyed, sections), heading(which)) == listing(sections, which)
+proof fn under_heading(surveyed: Survey, sections: [Section], which: Group, length: Length) {
+  claim under(lines(surveyed, sections, length), heading(which)) == listing(sections, which, length)
 
   wanted = heading(which)
   top: [[u8]] = ["FLUE INSPECTION REPORT", ""] + particulars(surveyed) + [verdict_line(sections)]
@@ -126,23 +131,36 @@ proof fn under_heading(surveyed: Survey, sections: [Section], which: Group) {
 
   // Nothing is under the heading so far. Of the five groups, only its own then adds to it.
   prove under(to_reasons, wanted) == []
-  under_group(to_reasons, sections, :defective, which)
-  to_defective = to_reasons + group(sections, :defective)
-  under_group(to_defective, sections, :inaccessible, which)
-  to_inaccessible = to_defective + group(sections, :inaccessible)
-  under_group(to_inaccessible, sections, :unrecorded, which)
-  to_unrecorded = to_inaccessible + group(sections, :unrecorded)
-  under_group(to_unrecorded, sections, :repaired, which)
-  under_group(to_unrecorded + group(sections, :repaired), sections, :satisfactory, which)
+  under_group(to_reasons, sections, :defective, which, length)
+  to_defective = to_reasons + group(sections, :defective, length)
+  under_group(to_defective, sections, :inaccessible, which, length)
+  to_inaccessible = to_defective + group(sections, :inaccessible, length)
+  under_group(to_inaccessible, sections, :unrecorded, which, length)
+  to_unrecorded = to_inaccessible + group(sections, :unrecorded, length)
+  under_group(to_unrecorded, sections, :repaired, which, length)
+  under_group(
+    to_unrecorded + group(sections, :repaired, length),
+    sections,
+    :satisfactory,
+    which,
+    length,
+  )
 }
 
-proof fn under_group(earlier: [[u8]], sections: [Section], added: Group, which: Group) {
-  claim under(earlier + group(sections, added), heading(which))
-    == under(earlier, heading(which)) + if added == which { listing(sections, which) } else { [] }
+proof fn under_group(
+  earlier: [[u8]],
+  sections: [Section],
+  added: Group,
+  which: Group,
+  length: Length,
+) {
+  claim under(earlier + group(sections, added, length), heading(which))
+    == under(earlier, heading(which))
+      + if added == which { listing(sections, which, length) } else { [] }
 
-  prove every section in sections { entry(section).all(is_indented) }
+  prove every section in sections { entry(section, length).all(is_indented) }
 
-  under_block(earlier, heading(added), listing(sections, added), heading(which))
+  under_block(earlier, heading(added), listing(sections, added, length), heading(which))
 }
 
 // Whether a reader could tell each section's title from every other line of a group.
@@ -153,32 +171,32 @@ spec fn has_distinct_titles(sections: [Section]) -> Bool {
 spec fn is_title(words: [u8]) -> Bool { words != "(none)" and not words.starts_with("  ") }
 
 // The lines under a title are indented further, so none of them can pass for one.
-proof fn count_in_entry(section: Section, words: [u8]) {
+proof fn count_in_entry(section: Section, words: [u8], length: Length) {
   require is_title(words)
-  claim entry(section).count_of("  " + words) == if title(section) == words { 1 } else { 0 }
+  claim entry(section, length).count_of("  " + words) == if title(section) == words { 1 } else { 0 }
 
-  details = entry(section)[1..]
+  details = entry(section, length)[1..]
   prove every line in details { line.starts_with("    ") }
 }
 
-proof fn count_in_entries(members: [Section], words: [u8]) {
+proof fn count_in_entries(members: [Section], words: [u8], length: Length) {
   require is_title(words)
-  claim members.flat_map(entry).count_of("  " + words)
+  claim members.flat_map(member => entry(member, length)).count_of("  " + words)
     == members.count(member => title(member) == words)
 
   if members.last() is some(last) {
-    count_in_entries(members[..members.size - 1], words)
-    count_in_entry(last, words)
+    count_in_entries(members[..members.size - 1], words, length)
+    count_in_entry(last, words, length)
   }
 }
 
-proof fn count_in_listing(sections: [Section], section: Section, which: Group) {
+proof fn count_in_listing(sections: [Section], section: Section, which: Group, length: Length) {
   require has_distinct_titles(sections), sections.has(section)
-  claim listing(sections, which).count_of("  " + title(section))
+  claim listing(sections, which, length).count_of("  " + title(section))
     == if belongs(section, which) { 1 } else { 0 }
 
   members = sections.filter(member => belongs(member, which))
-  count_in_entries(members, title(section))
+  count_in_entries(members, title(section), length)
   prove members.count(member => title(member) == title(section))
     == if belongs(section, which) { 1 } else { 0 }
 }
@@ -218,19 +236,22 @@ proof fn lines_read_back(report: [[u8]]) {
   if earlier.size > 0 { lines_read_back(earlier) }
 }
 
-proof fn no_line_is_forged(surveyed: Survey, sections: [Section]) {
+proof fn no_line_is_forged(surveyed: Survey, sections: [Section], length: Length) {
   require input.is_fit_heading(surveyed)
   require every section in sections {
     every record in section.records { names.is_tidy(record.note) }
   }
 
-  claim text(surveyed, sections).parts('\n') == lines(surveyed, sections) + [""]
+  claim text(surveyed, sections, length).parts('\n') == lines(surveyed, sections, length) + [""]
 
-  prove every section in sections { entry(section).all(line => not line.has('\n')) }
-  prove every which: Group { group(sections, which).all(line => not line.has('\n')) }
+  prove every section in sections { entry(section, length).all(line => not line.has('\n')) }
+  prove every which: Group {
+    group(sections, which, length).all(line => not line.has('\n'))
+  }
+
   prove reasons(sections).all(line => not line.has('\n'))
   prove opening(surveyed, sections).all(line => not line.has('\n'))
 
-  lines_read_back(lines(surveyed, sections))
-  parts_join(lines(surveyed, sections).join("\n"), '\n', "")
+  lines_read_back(lines(surveyed, sections, length))
+  parts_join(lines(surveyed, sections, length).join("\n"), '\n', "")
 }
