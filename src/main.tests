@@ -936,6 +936,7 @@ test "a short report keeps each earlier defect and blocked view, settled or not"
 fn expect_agreement(inspection: Inspection) {
   with_files(inspection.sections_file(), inspection.survey_file(), () => {
     result = run_command("sections survey")
+    short = run_command("--short sections survey")
     contradictions = inspection.entries.count(entry => entry.is_contradiction())
     unseen_repairs = inspection.entries.count(entry => entry.is_unseen_repair())
     var idle_repairs = 0
@@ -948,9 +949,11 @@ fn expect_agreement(inspection: Inspection) {
       expect result.stderr.count(contradiction) == contradictions
       expect result.stderr.count("the note contradicts repaired") == unseen_repairs
       expect result.stderr.count("had no unrepaired defect") == idle_repairs
+      expect short == result
     } else {
       exit_code = if inspection.is_clear() { 0 } else { 1 }
-      expect result == CommandResult { exit_code, stdout: inspection.report() }
+      expect result == CommandResult { exit_code, stdout: inspection.report(is_short: false) }
+      expect short == CommandResult { exit_code, stdout: inspection.report(is_short: true) }
     }
   })
 }

@@ -138,7 +138,7 @@ pub fn Inspection.is_clear(self) -> Bool {
   @standing().is_empty() and @listed.all(place => @is_recorded(place))
 }
 
-pub fn Inspection.report(self) -> Text {
+pub fn Inspection.report(self, is_short: Bool) -> Text {
   var text =
     "FLUE INSPECTION REPORT\n\n{@particulars()}Verdict: {@verdict()}\n\nReasons:\n{@reasons()}"
   for heading in [defective, inaccessible, unrecorded, repaired, satisfactory] {
@@ -146,10 +146,28 @@ pub fn Inspection.report(self) -> Text {
     if places.is_empty() and heading == repaired { continue }
     text += "\n{heading}\n"
     if places.is_empty() { text += "  (none)\n" }
-    for place in places { text += "  {@title(place)}\n{@details(place)}" }
+    for place in places { text += "  {@title(place)}\n{@details(place, is_short)}" }
+  }
+
+  var left_out = 0
+  for at in 0..@entries.size {
+    if is_short and @is_left_out(at) { left_out += 1 }
+  }
+
+  if left_out > 0 {
+    text += "\nThis is a short report. Earlier records left out: {left_out}\n"
   }
 
   text
+}
+
+// Whether a short report drops the entry, as it does if the place was visited again, unless the
+// entry is a defect or a blocked view.
+fn Inspection.is_left_out(self, at: Int) -> Bool {
+  entry = @entries[at]
+  if entry.seen is :faulty | :in_part | :hidden { return false }
+  last = @entries.find_last_where(other => other.place == entry.place) else panic("it's recorded")
+  @visit_of(at) != @visit_of(last)
 }
 
 fn Inspection.particulars(self) -> Text {
@@ -206,8 +224,8 @@ fn Inspection.heading_over(self, place: Place) -> Str {
   if was_faulty { repaired } else { satisfactory }
 }
 
-fn Inspection.details(self, place: Place) -> Text {
-  if @has_visits { return @history(place) }
+fn Inspection.details(self, place: Place, is_short: Bool) -> Text {
+  if @has_visits { return @history(place, is_short) }
 
   var problems = "", notes = "", overruled = ""
   for at, entry in @entries {
@@ -220,10 +238,10 @@ fn Inspection.details(self, place: Place) -> Text {
   if problems.is_empty() { notes } else { problems + overruled }
 }
 
-fn Inspection.history(self, place: Place) -> Text {
+fn Inspection.history(self, place: Place, is_short: Bool) -> Text {
   var text = ""
   for at, entry in @entries {
-    if entry.place != place { continue }
+    if entry.place != place or is_short and @is_left_out(at) { continue }
     visit = @visit_of(at)
     text += "    {date_of(visit)}"
     if @settled_by(at) is some(later) {
