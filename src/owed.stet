@@ -118,8 +118,11 @@ spec fn details(section: Section, length: Length) -> [[u8]] {
 }
 
 pub spec fn shown(section: Section, length: Length) -> [Record] {
-  if length == :full { return section.records }
-  section.records.filter(record => history.is_problem(record) or is_latest(record, section))
+  section.records.filter(record => is_shown(record, section, length))
+}
+
+pub spec fn is_shown(record: Record, section: Section, length: Length) -> Bool {
+  length == :full or history.is_problem(record) or is_latest(record, section)
 }
 
 // Whether no later visit has a record for the section.
@@ -130,16 +133,16 @@ spec fn is_latest(record: Record, section: Section) -> Bool {
 }
 
 pub spec fn closing(sections: [Section], length: Length) -> [[u8]] {
-  count = left_out(sections, length)
-  if count == 0 {
+  count = left_out(sections)
+  if length == :full or count == 0 {
     []
   } else {
     ["", "This is a short report. Earlier records left out: {count}"]
   }
 }
 
-spec fn left_out(sections: [Section], length: Length) -> Int {
-  sections.sum(section => section.records.size - shown(section, length).size)
+spec fn left_out(sections: [Section]) -> Int {
+  sections.sum(section => section.records.size - shown(section, :short).size)
 }
 
 pub spec fn undated_lines(section: Section) -> [[u8]] {

@@ -112,11 +112,19 @@ fn dated_lines(section: Section, length: Length) -> List<Text> {
   past = History.of(section.records)
   has_problem = section.group() is :defective | :inaccessible
   since = if length == :short { last_visit(section) } else { none }
-  section.records.filter_map(record => {
-    if is_left_out(record, since) { return none }
+  var lines = List<Text>()
+  for at, record in section.records {
+    spec kept = section.records[..at].filter(done => owed.is_shown(done, section, length))
+
+    invariant lines == kept.map(done => owed.dated_line(done, section))
+
+    prove is_left_out(record, since) == not owed.is_shown(record, section, length)
+    if is_left_out(record, since) { continue }
     is_overruled = has_problem or record.date is some(day) and past.had_problem(day)
-    record_line(stamp(record, past.settled_on(record)), record, is_overruled)
-  })
+    lines.push(record_line(stamp(record, past.settled_on(record)), record, is_overruled))
+  }
+
+  lines
 }
 
 fn last_visit(section: Section) -> Date? { section.records.filter_map(record => record.date).max() }

@@ -236,6 +236,15 @@ proof fn lines_read_back(report: [[u8]]) {
   if earlier.size > 0 { lines_read_back(earlier) }
 }
 
+proof fn entry_has_no_line_feed(section: Section, length: Length) {
+  require every record in section.records { names.is_tidy(record.note) }
+  claim entry(section, length).all(line => not line.has('\n'))
+
+  prove every record in section.records { not dated_line(record, section).has('\n') }
+  prove every record in shown(section, length) { not dated_line(record, section).has('\n') }
+  prove undated_lines(section).all(line => not line.has('\n'))
+}
+
 proof fn no_line_is_forged(surveyed: Survey, sections: [Section], length: Length) {
   require input.is_fit_heading(surveyed)
   require every section in sections {
@@ -244,7 +253,10 @@ proof fn no_line_is_forged(surveyed: Survey, sections: [Section], length: Length
 
   claim text(surveyed, sections, length).parts('\n') == lines(surveyed, sections, length) + [""]
 
-  prove every section in sections { entry(section, length).all(line => not line.has('\n')) }
+  prove every section in sections { entry(section, length).all(line => not line.has('\n')) } by {
+    entry_has_no_line_feed(section, length)
+  }
+
   prove every which: Group {
     group(sections, which, length).all(line => not line.has('\n'))
   }
