@@ -1,7 +1,11 @@
 // The report that the homeowner is owed, line for line. Only claims use it. It deliberately shares
 // no words or rules with report.stet and verdict.stet, so that one slip can't change both.
-part proofs/nothing_forgiven, proofs/nothing_hidden, proofs/nothing_misplaced
+part proofs/nothing_forgiven
+part proofs/nothing_hidden
+part proofs/nothing_misplaced
+part proofs/nothing_uncounted
 
+import time { Date }
 import ./history
 import ./input
 import ./names { Name }
