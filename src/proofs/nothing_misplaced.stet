@@ -54,11 +54,6 @@ pub proof fn misplaces_nothing(
     if under(lines(surveyed, sections, length), heading(:satisfactory)).has("  " + title(section)) {
       section.group() == :satisfactory
     }
-  } by {
-    count_of_positive(
-      under(lines(surveyed, sections, length), heading(:satisfactory)),
-      "  " + title(section),
-    )
   }
 }
 

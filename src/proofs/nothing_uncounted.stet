@@ -46,12 +46,10 @@ pub proof fn shortens_nothing_without_visits(surveyed: Survey, sections: [Sectio
   claim text(surveyed, sections, :short) == text(surveyed, sections, :full)
 
   prove every section in sections { shown(section, :short).size == section.records.size }
-  prove left_out(sections) == 0
   prove every which: Group {
     group(sections, which, :short) == group(sections, which, :full)
   } by {
     group_shrinks(sections, which)
-    groups_add_up(sections)
   }
 }
 
