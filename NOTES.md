@@ -29,10 +29,10 @@ A defect or a blocked view *stands* until a later visit settles it, and never it
     a later visit sees the whole section.
 12. A survey with no `Property:` or `Visit:` line gives the report that it gave before there were
     such lines.
-13. The short report gives the same verdict, reasons and exit code as the full one, with each section
-    in the same group.
-14. The short report shows every record from each section's last visit, and tells me exactly how many
-    records it left out.
+13. The short report gives the same verdict, reasons and exit code as the full one, with each
+    section in the same group.
+14. The short report shows every record from each section's last visit, and tells me exactly how
+    many records it left out.
 
 ## Other rules that a user would notice
 - In a survey with no visits nothing is ever settled, so a section with both an `inaccessible` and a
