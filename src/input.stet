@@ -81,6 +81,7 @@ pub fn parse_survey(text: Str) -> Survey {
     every record in result.records { (record.date is none) == (result.visits.size == 0) }
   }
 
+  claim if succeeds { ends_with_latest_visit(result) }
   claim succeeds == is_valid_up_to(text.lines(), text.lines().size)
 
   lines = text.lines()
@@ -154,6 +155,7 @@ pub fn parse_survey(text: Str) -> Survey {
 
   if not bad_lines.is_empty() { fail BadLines { lines: bad_lines } }
   prove lines.any(is_visit_line) == (survey.visits.size > 0)
+  proof last_visit_is_latest(lines, survey)
   survey
 }
 
@@ -528,6 +530,47 @@ spec fn says(field: Str, finding: Finding) -> Bool {
     :inaccessible => words == "inaccessible"
     :repaired => words == "repaired"
   }
+}
+
+// Whether each record is dated if there are visits, and nothing is dated after the last of them.
+pub spec fn ends_with_latest_visit(survey: Survey) -> Bool {
+  opaque
+  latest = survey.visits.last() else return true
+  (every visit in survey.visits { visit.date <= latest.date })
+    and every record in survey.records { record.date is some(day) and day <= latest.date }
+}
+
+proof fn last_visit_is_latest(lines: [Str], survey: Survey) {
+  require is_valid_up_to(lines, lines.size), are_visits_in(lines, survey.visits)
+  require survey.records.map(record => record.date) == record_dates(lines)
+  require every record in survey.records { (record.date is none) == (survey.visits.size == 0) }
+  claim ends_with_latest_visit(survey)
+
+  dates_rise(lines, lines.size)
+  prove last_visit_date(lines) == survey.visits.last()?.date
+  prove every visit in survey.visits { is_no_later(visit.date, last_visit_date(lines)) }
+  prove every record in survey.records { is_no_later(record.date, last_visit_date(lines)) }
+}
+
+proof fn dates_rise(lines: [Str], end: Int) {
+  spec done = lines[..end]
+
+  require 0 <= end <= lines.size, is_valid_up_to(lines, lines.size)
+
+  claim every date in record_dates(done) { is_no_later(date, last_visit_date(done)) }
+  claim every line in done.filter(is_visit_line) {
+    is_no_later(date_in(line), last_visit_date(done))
+  }
+
+  if end > 0 {
+    dates_rise(lines, end - 1)
+    prove may_follow(lines[..end - 1], lines[end - 1], lines.any(is_visit_line))
+    prove is_no_later(last_visit_date(lines[..end - 1]), last_visit_date(done))
+  }
+}
+
+spec fn is_no_later(date: Date?, limit: Date?) -> Bool {
+  if date is some(day) { limit is some(latest) and day <= latest }
 }
 
 // Whether each repair is in a section that has a defect on record.

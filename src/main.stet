@@ -62,6 +62,7 @@ fn read_survey(path: Path) -> Survey {
     input.is_fit_heading(result) and input.has_no_idle_repair(result.records)
   }
 
+  claim if succeeds { input.ends_with_latest_visit(result) }
   claim if fails { io.read_text failed _ or input.parse_survey failed _ }
 
   input.parse_survey(read(path)) catch BadLines(bad) { fail refusal(path, bad) }
@@ -131,9 +132,10 @@ fn main() -> u8 {
   length: Length = if options.short { :short } else { :full }
 
   // No claim here needs these lemmas. Using them proves that they apply to every report.
-  proof owed.forgives_nothing(required, surveyed.records, sections)   // Nothing is wrongly cleared.
+  proof owed.forgives_nothing(required, surveyed.records, sections)  // Nothing is wrongly cleared.
   proof owed.misplaces_nothing(required, surveyed, sections, length)  // No group is wrong.
-  proof owed.splits_nothing(required, surveyed.records, sections)     // No section is shown as two.
+  proof owed.splits_nothing(required, surveyed.records, sections)  // No section is shown as two.
+  proof owed.dates_each_old_look(required, surveyed, sections, length)  // No look passes as new.
 
   prove io.printed() == ""
   io.write_stdout(report.render(surveyed, sections, length)) catch e {

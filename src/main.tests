@@ -1125,12 +1125,14 @@ test "the printed report agrees with a plain model" (
   others: List<Place>,
   entries: List<Entry>,
   has_address: Bool,
+  ends_with_empty_visit: Bool,
 ) with scenarios {
   var listed: List<Place> = [first]
   for place in others { listed.push_unique(place) }
 
   // Most long surveys would be refused, so each is also tried with its mistakes corrected.
-  inspection = Inspection { listed, entries, has_address, has_visits: each(false, true) }
+  has_visits = each(false, true)
+  inspection = Inspection { listed, entries, has_address, has_visits, ends_with_empty_visit }
   expect_agreement(each(inspection, corrected(inspection)))
 }
 
@@ -1141,6 +1143,30 @@ test "the model agrees on a long history of one section" (steps: List<(Seen, Boo
   entries = steps.map(((seen, starts_visit)) => Entry { place: :bend, seen, starts_visit })
   inspection = Inspection { listed: [:bend], entries, has_visits: true }
   expect_agreement(each(inspection, corrected(inspection)))
+}
+
+// Generated surveys are seldom clear, so each of these is made of looks that leave nothing
+// standing.
+test "the model agrees on a clear flue whose visits each see only some of it" (
+  looks: List<(Place, Seen, Bool)>,
+  ends_with_empty_visit: Bool,
+) with scenarios {
+  set_time_limit(120s)
+  var entries: List<Entry> = [Entry { place: :bend, seen: :sound }], listed: List<Place> = [:bend]
+  for (place, seen, starts_visit) in looks {
+    entries.push(Entry { place, seen: if seen == :mended { :faulty } else { seen }, starts_visit })
+    if seen != :sound {
+      answer: Seen = if seen is :faulty | :mended { :mended } else { :sound }
+      entries.push(Entry { place, seen: answer, starts_visit: true })
+    }
+
+    // One place is never listed, and the others aren't listed in the order that they're first seen.
+    if place != :cote and not listed.has(place) { listed.insert(0, place) }
+  }
+
+  inspection = Inspection { listed, entries, has_visits: true, ends_with_empty_visit }
+  expect inspection.is_clear()
+  expect_agreement(inspection)
 }
 
 test "the model agrees on every mix of findings at a return visit" with scenarios {

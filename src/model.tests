@@ -36,6 +36,7 @@ pub data Inspection {
   entries: List<Entry>,
   has_address: Bool = false,
   has_visits: Bool = false,
+  ends_with_empty_visit: Bool = false,
 }
 
 pub fn Inspection.sections_file(self) -> Text { @listed.map(place => place.title).join("\n") }
@@ -50,6 +51,7 @@ pub fn Inspection.survey_file(self) -> Text {
     text += if entry.is_untidy { " {line.replace(" ", " \t")} \r\n\r\n" } else { "{line}\n" }
   }
 
+  if @has_empty_visit() { text += "Visit: {date_of(@entries.size)} by Nobody\n" }
   text
 }
 
@@ -62,6 +64,8 @@ fn Entry.note(self, at: Int) -> Text { "Note #{at}, {@mentions.word}?" }
 fn Inspection.starts_visit(self, at: Int) -> Bool {
   @has_visits and (at == 0 or @entries[at].starts_visit)
 }
+
+fn Inspection.has_empty_visit(self) -> Bool { @has_visits and @ends_with_empty_visit }
 
 // A visit is known by the position of its first entry. With no visits, all entries are as one.
 fn Inspection.visit_of(self, at: Int) -> Int {
@@ -176,6 +180,7 @@ fn Inspection.particulars(self) -> Text {
     if @starts_visit(at) { text += "Visit: {date_of(at)} by Inspector {at}\n" }
   }
 
+  if @has_empty_visit() { text += "Visit: {date_of(@entries.size)} by Nobody\n" }
   if text.is_empty() { "" } else { "{text}\n" }
 }
 
@@ -194,16 +199,33 @@ fn Inspection.verdict(self) -> Str {
 fn Inspection.reasons(self) -> Text {
   if @is_clear() and @entries.any(entry => entry.seen == :faulty) {
     return "  - Every required section was fully seen, and every recorded defect was repaired.\n"
+      + @old_looks()
   }
 
   if @is_clear() {
-    return "  - Every required section was fully seen, and no defect was recorded.\n"
+    return "  - Every required section was fully seen, and no defect was recorded.\n" + @old_looks()
   }
 
   @reason("Defect found", place => @has(place, :faulty))
     + @reason("Could not be seen", place => @has(place, :hidden))
     + @reason("Only partly seen", place => @has(place, :in_part))
     + @reason("No survey record", place => not @is_recorded(place))
+}
+
+// With no visits, all entries are as one visit, so no look is old.
+fn Inspection.old_looks(self) -> Text {
+  latest = if @has_empty_visit() { @entries.size } else { @visit_of(@entries.size - 1) }
+  var text = ""
+  for place in @listed {
+    look =
+      @entries.find_last_where(entry => entry.place == place and entry.seen is :sound | :faulty)
+    visit = @visit_of(look else panic("a clear flue's places were all seen"))
+    if visit != latest {
+      text += "  - Last fully seen on {date_of(visit)}, before the latest visit: {place.title}\n"
+    }
+  }
+
+  text
 }
 
 fn Inspection.reason(self, words: Str, applies_to: fn(Place) -> Bool) -> Text {

@@ -3,6 +3,7 @@
 part proofs/nothing_forgiven
 part proofs/nothing_hidden
 part proofs/nothing_misplaced
+part proofs/nothing_stale
 part proofs/nothing_uncounted
 
 import time { Date }
