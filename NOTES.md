@@ -33,6 +33,8 @@ A defect or a blocked view *stands* until a later visit settles it, and never it
     section in the same group.
 14. The short report shows every record from each section's last visit, and tells me exactly how
     many records it left out.
+15. If my flue is called clear, the reasons name exactly those required sections that weren't fully
+    seen at the latest visit, and say when each last was.
 
 ## Other rules that a user would notice
 - In a survey with no visits nothing is ever settled, so a section with both an `inaccessible` and a

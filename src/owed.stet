@@ -22,7 +22,7 @@ pub spec fn text(surveyed: Survey, sections: [Section], length: Length) -> [u8] 
 pub spec fn lines(surveyed: Survey, sections: [Section], length: Length) -> [[u8]] {
   opaque
   opening(surveyed, sections)
-    + reasons(sections)
+    + reasons(surveyed, sections)
     + group(sections, :defective, length)
     + group(sections, :inaccessible, length)
     + group(sections, :unrecorded, length)
@@ -58,15 +58,35 @@ pub spec fn verdict_line(sections: [Section]) -> [u8] {
   }
 }
 
-pub spec fn reasons(sections: [Section]) -> [[u8]] {
-  if is_clear(sections) and sections.any(has_repair) {
-    return ["  - Every required section was fully seen, and every recorded defect was repaired."]
+pub spec fn reasons(surveyed: Survey, sections: [Section]) -> [[u8]] {
+  if is_clear(sections) { why_clear(surveyed, sections) } else { why_not_clear(sections) }
+}
+
+pub spec fn why_clear(surveyed: Survey, sections: [Section]) -> [[u8]] {
+  first: [u8] = if sections.any(has_repair) {
+    "  - Every required section was fully seen, and every recorded defect was repaired."
+  } else {
+    "  - Every required section was fully seen, and no defect was recorded."
   }
 
-  if is_clear(sections) {
-    return ["  - Every required section was fully seen, and no defect was recorded."]
-  }
+  latest = surveyed.visits.last() else return [first]
+  [first] + old_looks(sections, latest.date)
+}
 
+pub spec fn old_looks(sections: [Section], latest: Date) -> [[u8]] {
+  sections.filter(section => has_old_look(section, latest)).map(old_look)
+}
+
+spec fn has_old_look(section: Section, latest: Date) -> Bool {
+  section.is_required and section.last_look() is some(day) and day.is_before(latest)
+}
+
+spec fn old_look(section: Section) -> [u8] {
+  day = section.last_look() else return []
+  "  - Last fully seen on {day}, before the latest visit: {section.name.text}"
+}
+
+pub spec fn why_not_clear(sections: [Section]) -> [[u8]] {
   naming("Defect found", sections.filter(section => reports(section, :defective)))
     + naming("Could not be seen", sections.filter(section => reports(section, :inaccessible)))
     + naming("Only partly seen", sections.filter(section => reports(section, :partly_seen)))

@@ -21,7 +21,7 @@ fn lines(surveyed: Survey, sections: [Section], length: Length) -> List<Text> {
   lines += particulars(surveyed)
   lines += ["Verdict: {verdict_words(overall)}", "", "Reasons:"]
   prove lines == owed.opening(surveyed, sections)
-  lines += reasons(sections, overall)
+  lines += reasons(surveyed, sections, overall)
   lines += Group.all.flat_map(group => group_lines(sections, group, length))
   if length == :short { lines += closing(sections) }
   lines
@@ -37,19 +37,41 @@ fn particulars(surveyed: Survey) -> List<Text> {
   lines
 }
 
-fn reasons(sections: [Section], overall: Verdict) -> List<Text> {
+fn reasons(surveyed: Survey, sections: [Section], overall: Verdict) -> List<Text> {
   proved require overall == verdict.decide(sections)
-  claim result == owed.reasons(sections)
+  claim result == owed.reasons(surveyed, sections)
 
-  if overall == :clear and sections.any(section => section.group() == :repaired) {
-    return ["  - Every required section was fully seen, and every recorded defect was repaired."]
+  if overall == :clear { clear_reasons(surveyed, sections) } else { concern_lines(sections) }
+}
+
+fn clear_reasons(surveyed: Survey, sections: [Section]) -> List<Text> {
+  proved require verdict.decide(sections) == :clear
+  claim result == owed.why_clear(surveyed, sections)
+
+  var lines: List<Text> = if sections.any(section => section.group() == :repaired) {
+    ["  - Every required section was fully seen, and every recorded defect was repaired."]
+  } else {
+    ["  - Every required section was fully seen, and no defect was recorded."]
   }
 
-  if overall == :clear {
-    return ["  - Every required section was fully seen, and no defect was recorded."]
+  if surveyed.visits.last() is some(latest) { lines += old_look_lines(sections, latest.date) }
+  lines
+}
+
+// An old look still clears a section, so the homeowner is told how old it is.
+fn old_look_lines(sections: [Section], latest: Date) -> List<Text> {
+  claim result == owed.old_looks(sections, latest)
+
+  var lines = List<Text>()
+  for at, section in sections {
+    invariant lines == owed.old_looks(sections[..at], latest)
+
+    if section.is_required and section.last_look() is some(seen) and seen < latest {
+      lines.push("  - Last fully seen on {seen}, before the latest visit: {section.name.text}")
+    }
   }
 
-  Concern.all.flat_map(concern => reason_lines(sections, concern))
+  lines
 }
 
 table verdict_words(overall: Verdict) -> Str {
@@ -57,6 +79,12 @@ table verdict_words(overall: Verdict) -> Str {
   :defective                => "NOT CLEAR - defective"
   :incomplete               => "NOT CLEAR - the survey is incomplete"
   :defective_and_incomplete => "NOT CLEAR - defective, and the survey is incomplete"
+}
+
+fn concern_lines(sections: [Section]) -> List<Text> {
+  claim result == owed.why_not_clear(sections)
+
+  Concern.all.flat_map(concern => reason_lines(sections, concern))
 }
 
 fn reason_lines(sections: [Section], concern: Concern) -> List<Text> {

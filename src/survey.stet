@@ -36,6 +36,14 @@ pub fn Section.has_standing(self, problem: Finding) -> Bool {
   @records.any(record => record.finding == problem and past.settled_on(record) is none)
 }
 
+// A repair isn't a look. If nothing stands, the last look saw the whole section, since a blocked
+// view then has a full one after it.
+pub fn Section.last_look(self) -> Date? {
+  @records.filter_map(record => if record.is_look() { record.date } else { none }).max()
+}
+
+fn Record.is_look(self) -> Bool { @finding is :satisfactory | :defective }
+
 // The worst finding that stands decides, so a sound record can't outweigh one.
 pub fn Section.group(self) -> Group {
   claim (result == :defective) == any record in @records {
@@ -82,6 +90,7 @@ pub fn gather(required: [Name], records: [Record]) -> List<Section> {
 
   // The required sections come first, in the list's order.
   claim result.size >= required.size and every at, name in required { result[at].name == name }
+  claim every at, section in result { section.is_required == (at < required.size) }
 
   // No section comes twice.
   claim if required.all_distinct(name => name.key) {

@@ -8,6 +8,11 @@ sed 's/$/ | satisfactory | sound/' sections > survey
 "$PROGRAM" sections survey > out
 grep -qx 'Verdict: CLEAR' out
 
+# A last visit with no records misses every section.
+{ echo 'Visit: 2017-01-05 by Jo'; cat survey; echo 'Visit: 2027-01-05 by Jo'; } > revisited
+"$PROGRAM" sections revisited > out
+test "$(grep -c '^  - Last fully seen on 2017-01-05, before the latest visit: ' out)" = "$count"
+
 sed 's/$/ | defective | cracked/' sections >> survey
 sed 's/.*/Loft | inaccessible | hatch locked/' sections >> survey
 code=0

@@ -59,4 +59,6 @@ proof fn is_covered(surveyed: Survey, sections: [Section], section: Section, len
   }
 }
 
-pub proof fn always_says_why(sections: [Section]) { claim reasons(sections).size > 0 }
+pub proof fn always_says_why(surveyed: Survey, sections: [Section]) {
+  claim reasons(surveyed, sections).size > 0
+}

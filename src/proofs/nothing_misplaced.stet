@@ -46,7 +46,7 @@ pub proof fn misplaces_nothing(
         == if section.group() == which { 1 } else { 0 }
     }
   } by {
-    under_heading(surveyed, sections, which, length)
+    under_heading(surveyed, sections, heading(which), length)
     count_in_listing(sections, section, which, length)
   }
 
@@ -113,31 +113,36 @@ proof fn under_block(earlier: [[u8]], head: [u8], body: [[u8]], wanted: [u8]) {
   if body.size > 0 { under_block(earlier, head, body[..body.size - 1], wanted) }
 }
 
-// The reader finds a group's listing under its heading, and nothing else.
-proof fn under_heading(surveyed: Survey, sections: [Section], which: Group, length: Length) {
-  claim under(lines(surveyed, sections, length), heading(which)) == listing(sections, which, length)
+// The reader finds the reasons, or a group's listing, under its heading, and nothing else.
+proof fn under_heading(surveyed: Survey, sections: [Section], wanted: [u8], length: Length) {
+  spec found = under(lines(surveyed, sections, length), wanted)
 
-  wanted = heading(which)
+  claim if wanted == "Reasons:" { found == reasons(surveyed, sections) }
+  claim every which: Group {
+    if wanted == heading(which) { found == listing(sections, which, length) }
+  }
+
   top: [[u8]] = ["FLUE INSPECTION REPORT", ""] + particulars(surveyed) + [verdict_line(sections)]
   prove every line in top { not is_indented(line) }
   nothing_under(top, wanted)
-  under_block(top, "Reasons:", reasons(sections), wanted)
-  to_reasons = opening(surveyed, sections) + reasons(sections)
+  under_block(top, "Reasons:", reasons(surveyed, sections), wanted)
+  to_reasons = opening(surveyed, sections) + reasons(surveyed, sections)
 
-  // Nothing is under the heading so far. Of the five groups, only its own then adds to it.
-  prove under(to_reasons, wanted) == []
-  under_group(to_reasons, sections, :defective, which, length)
+  // Only the reasons are under a heading so far. Each of the five groups then adds to its own.
+  prove under(to_reasons, wanted)
+    == if wanted == "Reasons:" { reasons(surveyed, sections) } else { [] }
+  under_group(to_reasons, sections, :defective, wanted, length)
   to_defective = to_reasons + group(sections, :defective, length)
-  under_group(to_defective, sections, :inaccessible, which, length)
+  under_group(to_defective, sections, :inaccessible, wanted, length)
   to_inaccessible = to_defective + group(sections, :inaccessible, length)
-  under_group(to_inaccessible, sections, :unrecorded, which, length)
+  under_group(to_inaccessible, sections, :unrecorded, wanted, length)
   to_unrecorded = to_inaccessible + group(sections, :unrecorded, length)
-  under_group(to_unrecorded, sections, :repaired, which, length)
+  under_group(to_unrecorded, sections, :repaired, wanted, length)
   under_group(
     to_unrecorded + group(sections, :repaired, length),
     sections,
     :satisfactory,
-    which,
+    wanted,
     length,
   )
 }
@@ -146,16 +151,16 @@ proof fn under_group(
   earlier: [[u8]],
   sections: [Section],
   added: Group,
-  which: Group,
+  wanted: [u8],
   length: Length,
 ) {
-  claim under(earlier + group(sections, added, length), heading(which))
-    == under(earlier, heading(which))
-      + if added == which { listing(sections, which, length) } else { [] }
+  claim under(earlier + group(sections, added, length), wanted)
+    == under(earlier, wanted)
+      + if heading(added) == wanted { listing(sections, added, length) } else { [] }
 
   prove every section in sections { entry(section, length).all(is_indented) }
 
-  under_block(earlier, heading(added), listing(sections, added, length), heading(which))
+  under_block(earlier, heading(added), listing(sections, added, length), wanted)
 }
 
 // Whether a reader could tell each section's title from every other line of a group.
@@ -256,7 +261,9 @@ proof fn no_line_is_forged(surveyed: Survey, sections: [Section], length: Length
     group(sections, which, length).all(line => not line.has('\n'))
   }
 
-  prove reasons(sections).all(line => not line.has('\n'))
+  prove every section in sections { not old_look(section).has('\n') }
+  prove why_clear(surveyed, sections).all(line => not line.has('\n'))
+  prove reasons(surveyed, sections).all(line => not line.has('\n'))
   prove opening(surveyed, sections).all(line => not line.has('\n'))
 
   lines_read_back(lines(surveyed, sections, length))

@@ -30,6 +30,60 @@ pub proof fn dates_each_old_look(
       }
     }
   }
+
+  under_heading(surveyed, sections, "Reasons:", length)
+  if is_called_clear and surveyed.visits.last() is some(latest) {
+    prove given[1..] == old_looks(sections, latest.date)
+    forgives_nothing(required, records, sections)
+    prove every at, name in required {
+      sections[at].name == name
+        and has_old_look(sections[at], latest.date)
+          == not was_fully_seen(name, latest.date, records)
+        and sections[at].last_look() is some(day)
+        and is_last_full_view(name, day, records)
+    } by {
+      last_look_is_full(sections[at], records, latest.date)
+    }
+
+    in_list_order(required, records, sections, latest.date)
+  }
+}
+
+// A view that was blocked has a full one after it, so the last look of all wasn't blocked.
+proof fn last_look_is_full(section: Section, records: [Record], latest: Date) {
+  require section.is_required
+  require section.records == records.filter(record => record.section.key == section.name.key)
+  require every record in records {
+    is_answered(record, records) and record.date is some(day) and day <= latest
+  }
+
+  require any record in records { record.section.key == section.name.key and is_view(record) }
+  claim section.last_look() is some(day) and is_last_full_view(section.name, day, records)
+  claim has_old_look(section, latest) == not was_fully_seen(section.name, latest, records)
+}
+
+proof fn in_list_order(required: [Name], records: [Record], sections: [Section], latest: Date) {
+  spec missed = required.filter(name => not was_fully_seen(name, latest, records))
+  spec named = sections.filter(section => has_old_look(section, latest))
+
+  require required.size <= sections.size
+  require every at, section in sections {
+    if at < required.size {
+      section.name == required[at]
+        and has_old_look(section, latest) == not was_fully_seen(section.name, latest, records)
+    } else {
+      not section.is_required
+    }
+  }
+
+  decreases sections.size
+
+  claim named.map(section => section.name) == missed
+
+  if sections.size > 0 {
+    rest = sections.size - 1
+    in_list_order(required[..min(required.size, rest)], records, sections[..rest], latest)
+  }
 }
 
 spec fn is_last_full_view(name: Name, day: Date, records: [Record]) -> Bool {

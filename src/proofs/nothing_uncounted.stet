@@ -4,7 +4,7 @@ part of owed
 
 // Down to the last reason, the two are the same. misplaces_nothing gives both the same groups.
 pub proof fn starts_alike(surveyed: Survey, sections: [Section]) {
-  spec top = opening(surveyed, sections) + reasons(sections)
+  spec top = opening(surveyed, sections) + reasons(surveyed, sections)
 
   claim every length: Length {
     lines(surveyed, sections, length)[..top.size + 1] == top + [""]
