@@ -1082,6 +1082,66 @@ test "the reasons for NOT CLEAR don't name a section that the latest visit misse
   })
 }
 
+const stray_visit =
+  "a visit must be on its own line, so split this line, or reword it to avoid Visit: DATE by"
+
+test "a visit that ran into another line is refused" with scenarios {
+  (above, line, below) = each(
+    (
+      "Visit: 2027-01-06 by Inspector A\n",
+      "Loft | inaccessible | hatch lockedVisit: 2027-01-20 by Inspector B",
+      "Loft | satisfactory\n",
+    ),
+    (
+      "Visit: 2026-01-05 by Inspector A\nLoft | satisfactory\n",
+      "Visit: 2027-01-05 by Inspector ALoft | satisfactory",
+      "",
+    ),
+    ("", "Property: 14 Mill LaneVISIT:  2027-01-06 BY Inspector A", "Loft | satisfactory\n"),
+    ("", "Loft | satisfactory | next visit: 2028-01-05 by appointment", ""),
+  )
+  number = above.count("\n") + 1
+  with_files("Loft\n", "{above}{line}\n{below}", () => {
+    expect run_command("sections survey") == refused(["survey:{number}: {stray_visit}: \"{line}\""])
+  })
+}
+
+test "a note may give the date of the next visit" with scenarios {
+  records = """
+    Visit: 2027-01-06 by Inspector A
+    Loft | satisfactory | next visit: 2028-01-05
+    """
+
+  expected = """
+    FLUE INSPECTION REPORT
+
+    Visit: 2027-01-06 by Inspector A
+
+    Verdict: CLEAR
+
+    Reasons:
+      - Every required section was fully seen, and no defect was recorded.
+
+    DEFECTIVE - a fault was found
+      (none)
+
+    INACCESSIBLE - not fully seen, so a fault can't be ruled out
+      (none)
+
+    UNRECORDED - missing from the survey, so a fault can't be ruled out
+      (none)
+
+    SATISFACTORY - fully seen, and no fault was found
+      Loft
+        2027-01-06: Fully seen, and no fault was found. Note: next visit: 2028-01-05
+
+    """
+
+  with_files("Loft\n", records, () => {
+    expect run_command("sections survey") == CommandResult { exit_code: 0, stdout: expected }
+  })
+}
+
 fn expect_agreement(inspection: Inspection) {
   with_files(inspection.sections_file(), inspection.survey_file(), () => {
     result = run_command("sections survey")
