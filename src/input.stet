@@ -22,6 +22,7 @@ pub table Problem   | message: Str {
   not_a_date        | "the date must be a real day, written YYYY-MM-DD"
   early_visit       | "a visit's date must be later than that of the visit before"
   before_any_visit  | "a record can't be above the first Visit line"
+  stray_visit       | "a visit must be on its own line, so split this line, or reword it to avoid Visit: DATE by"
 }
 
 pub data BadLine { number: Int, text: Text, problem: Problem }
@@ -82,6 +83,7 @@ pub fn parse_survey(text: Str) -> Survey {
   }
 
   claim if succeeds { ends_with_latest_visit(result) }
+  claim if succeeds { loses_no_visit(text.lines()) }
   claim succeeds == is_valid_up_to(text.lines(), text.lines().size)
 
   lines = text.lines()
@@ -156,6 +158,7 @@ pub fn parse_survey(text: Str) -> Survey {
   if not bad_lines.is_empty() { fail BadLines { lines: bad_lines } }
   prove lines.any(is_visit_line) == (survey.visits.size > 0)
   proof last_visit_is_latest(lines, survey)
+  proof valid_lines_lose_no_visit(lines)
   survey
 }
 
@@ -530,6 +533,35 @@ spec fn says(field: Str, finding: Finding) -> Bool {
     :inaccessible => words == "inaccessible"
     :repaired => words == "repaired"
   }
+}
+
+// Whether "Visit: DATE by" is only ever found at the start of a line that's read as a visit.
+pub spec fn loses_no_visit(lines: [Str]) -> Bool {
+  opaque
+  every line in lines {
+    every at in 0..searched(line).size {
+      if has_visit_at(searched(line), at) { at == 0 and is_visit_line(line) }
+    }
+  }
+}
+
+proof fn valid_lines_lose_no_visit(lines: [Str]) {
+  require is_valid_up_to(lines, lines.size)
+  claim loses_no_visit(lines)
+}
+
+// The line without its case, extra spaces or invisible characters.
+spec fn searched(line: Str) -> [u8] {
+  unicode.fold_full(names.visible_part(names.single_spaced(line)))
+}
+
+spec fn has_visit_at(words: [u8], at: Int) -> Bool {
+  0 <= at <= words.size - 20
+    and words[at..at + 7] == "visit: "
+    and (every offset in [7, 8, 9, 10, 12, 13, 15, 16] { words[at + offset].is_digit() })
+    and words[at + 11] == '-'
+    and words[at + 14] == '-'
+    and words[at + 17..at + 20] == " by"
 }
 
 // Whether each record is dated if there are visits, and nothing is dated after the last of them.

@@ -279,3 +279,41 @@ test "a repair's note can't tell of a blocked view, but may name the defect" {
   expect survey_problems(visiting(start + refused)) == [(4, :unseen_repair)]
   expect survey_problems(visiting(start + each("defective cowl replaced", "partly-seen"))) == []
 }
+
+test "a visit is refused in any other line, however and wherever it's typed" (
+  before: Text,
+  after: Text,
+  digits: [u8; 3],
+  typings: List<Typing>,
+) {
+  date = "{(Int(digits[0]) * 39).zero_pad(4)}-{Int(digits[1] % 100).zero_pad(2)}-{Int(digits[2] % 100).zero_pad(2)}"
+  visit = retyped("visit: {date} by", typings, each(" ", "\t\u{a0}", " \u{feff} "))
+  (start, end) = each(
+    ("", " | satisfactory"),
+    ("Loft", ""),
+    ("Loft | defective", ""),
+    ("Loft | inaccessible | ", ""),
+    ("Property: ", ""),
+    ("Visit: 2027-01-06 by ", ""),
+  )
+  line = "{start}{before}{visit}{after}{end}".replace("\n", "")
+  expect survey_problems(line) == [(1, :stray_visit)]
+}
+
+test "a survey that has lost a line feed is refused, or still has every visit" {
+  lines = [
+    "Property: 14 Mill Lane",
+    "Visit: 2025-01-06 by Jo",
+    "Loft | defective | cracked",
+    "Visit: 2026-01-06 by Al",
+    "Visit: 2027-01-06 by Jo",
+    "Loft | repaired",
+    "Visit: 2028-01-06 by Al",
+    "Loft | satisfactory |",
+    "Visit: 2029-01-06 by Jo",
+  ]
+  var text = ""
+  for line in lines { text += line + each("\n", "") }
+  surveyed = parse_survey(text) catch _ { return }
+  expect surveyed.visits.size == 5
+}
