@@ -28,18 +28,27 @@ A defect or a blocked view *stands* until a later visit settles it, and never it
 11. A defect counts against my flue until a later visit records its repair, and a blocked view until
     a later visit sees the whole section.
 12. A survey with no `Property:` or `Visit:` line gives the report that it gave before there were
-    such lines.
+    such lines, unless rule 16 refuses it.
 13. The short report gives the same verdict, reasons and exit code as the full one, with each
     section in the same group.
 14. The short report shows every record from each section's last visit, and tells me exactly how
     many records it left out.
 15. If my flue is called clear, the reasons name exactly those required sections that weren't fully
     seen at the latest visit, and say when each last was.
+16. I never get a report from a survey in which `Visit: DATE by` appears anywhere but at the start
+    of a Visit line.
 
 ## Other rules that a user would notice
 - In a survey with no visits nothing is ever settled, so a section with both an `inaccessible` and a
   `satisfactory` record stays inaccessible.
-- A line with a `|` is always a record, even if it starts with `Property:` or `Visit:`.
+- A line with a `|` is always a record, even if it starts with `Property:` or `Visit:`. Rule 16 may
+  still refuse it.
+- A line that breaks rule 16 gets that message, whatever else is wrong with it. Unless it's a Visit
+  line too, it starts no visit, so the records below it may be refused on its account.
+- Rule 16 takes only the digits 0 to 9 and plain hyphens for a date, and needs the space after the
+  colon. It also matches inside longer words, as in "revisit: 2028-01-05 bypass".
+- The list of sections isn't searched for `Visit: DATE by`, but a section with that in its name can
+  never be recorded.
 - `Property:` and `Visit:` need a space after the colon, and can't have one before it.
 - A date may be in any year from 0000 to 9999, by the Gregorian calendar.
 - A refused `Visit:` line still starts a visit, so the records below it aren't refused on its

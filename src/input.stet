@@ -1,5 +1,7 @@
 // Reads the two files' formats. Neither has comments, and only a blank line is ever skipped, since
 // a line that went unread could be a required section or a defect.
+part proofs/nothing_buried
+
 import time { Date }
 import unicode
 import ./names { Name }
@@ -205,19 +207,57 @@ fn kind_of(line: Str) -> LineKind {
   if words.starts_with("visit:") { :visit } else { :record }
 }
 
+// Refuses what no kind of line may have. A stray visit is named first, since whatever else is wrong
+// with the line may come of two having run together.
+fn check_survey_line(line: Str) {
+  claim succeeds == is_fit_line(line)
+  claim if succeeds { is_safe_text(line) }
+
+  if has_stray_visit(line) { fail Problem.stray_visit }
+  if not is_printable(line) { fail Problem.control_character }
+}
+
+// Such a visit would pass for part of a name or a note, and its records would get the wrong date.
+fn has_stray_visit(line: Str) -> Bool {
+  claim result == buries_a_visit(line)
+
+  // Most lines have no colon, and are spared the search.
+  if not line.has(':') {
+    proof search_adds_no_colon(line)
+    return false
+  }
+
+  words = folded(names.single_spaced(line))
+  first = if line.has('|') { 0 } else { 1 }
+  for at in first..words.size {
+    invariant every done in first..at { not has_visit_at(words, done) }
+
+    if starts_with_visit(words.bytes[at..]) { return true }
+  }
+
+  false
+}
+
+fn starts_with_visit(words: [u8]) -> Bool {
+  form = "visit: 0000-00-00 by"
+  words.size >= form.size and every at, wanted in form.bytes {
+    if wanted == '0' { words[at].is_digit() } else { words[at] == wanted }
+  }
+}
+
 fn parse_address(line: Str) -> Text {
   claim if succeeds { address_in(line) == result and not result.has('\n') }
-  claim succeeds == (is_safe_text(line) and address_in(line) is not none)
+  claim succeeds == (is_fit_line(line) and address_in(line) is not none)
 
-  if not is_printable(line) { fail Problem.control_character }
+  check_survey_line(line)
   after_word("property:", names.single_spaced(line)) else fail Problem.not_a_property
 }
 
 fn parse_visit(line: Str) -> Visit {
   claim if succeeds { is_visit_in(line, result) and not result.inspector.has('\n') }
-  claim succeeds == (is_safe_text(line) and date_in(line) is not none)
+  claim succeeds == (is_fit_line(line) and date_in(line) is not none)
 
-  if not is_printable(line) { fail Problem.control_character }
+  check_survey_line(line)
   details = after_word("visit:", names.single_spaced(line)) else fail Problem.not_a_visit
   (day, some(byline)) = details.cut(' ') else fail Problem.not_a_visit
   date = Date.parse(day) else fail Problem.not_a_date
@@ -267,7 +307,7 @@ fn parse_record(line: Str, date: Date?) -> Record {
 
   claim succeeds == is_well_formed(line)
 
-  if not is_printable(line) { fail Problem.control_character }
+  check_survey_line(line)
 
   // A note can't contain a bar. If two lines were run together, the first one's note would
   // otherwise swallow the second record.
@@ -291,9 +331,12 @@ fn parse_record(line: Str, date: Date?) -> Record {
 
 // This only looks for the words, so "not defective" counts and "couldn't get in" doesn't.
 fn mentions(note: Str, phrases: [Str]) -> Bool {
-  folded = unicode.fold_full(names.visible_part(note))
-  phrases.any(words => folded.contains(words))
+  text = folded(note)
+  phrases.any(words => text.contains(words))
 }
+
+// What's text for words, once a note or a line has been single-spaced.
+fn folded(text: Str) -> Text { unicode.fold_full(names.visible_part(text)) }
 
 table finding_named(words: Str) -> Finding? {
   "satisfactory" => :satisfactory
@@ -415,12 +458,12 @@ spec fn is_valid_up_to(lines: [Str], end: Int) -> Bool {
 spec fn may_follow(earlier: [Str], line: Str, has_visits: Bool) -> Bool {
   if not is_written(line) { return true }
   if is_property_line(line) {
-    return is_safe_text(line) and address_in(line) is not none and not earlier.any(is_written)
+    return is_fit_line(line) and address_in(line) is not none and not earlier.any(is_written)
   }
 
   if is_visit_line(line) {
     date = date_in(line) else return false
-    return is_safe_text(line) and if last_visit_date(earlier) is some(previous) { previous < date }
+    return is_fit_line(line) and if last_visit_date(earlier) is some(previous) { previous < date }
   }
 
   is_well_formed(line)
@@ -485,7 +528,7 @@ spec fn is_record_in(line: Str, record: Record) -> Bool {
 spec fn is_well_formed(line: Str) -> Bool {
   opaque
   fields = line.split('|').list()
-  is_safe_text(line)
+  is_fit_line(line)
     and 2 <= fields.size <= 3
     and Name.parse(fields[0]) is not none
     and (any finding in Finding.all { says(fields[1], finding) })
@@ -518,6 +561,17 @@ spec fn is_valid_name(line: Str) -> Bool {
   }
 }
 
+spec fn is_fit_line(line: Str) -> Bool {
+  opaque
+  is_safe_text(line) and not buries_a_visit(line)
+}
+
+spec fn buries_a_visit(line: Str) -> Bool {
+  any at in 0..searched(line).size {
+    has_visit_at(searched(line), at) and (at > 0 or line.has('|'))
+  }
+}
+
 spec fn is_safe_text(line: Str) -> Bool {
   every char in line.chars {
     if char.is_unsafe_to_print() { char == '\t' }
@@ -543,11 +597,6 @@ pub spec fn loses_no_visit(lines: [Str]) -> Bool {
       if has_visit_at(searched(line), at) { at == 0 and is_visit_line(line) }
     }
   }
-}
-
-proof fn valid_lines_lose_no_visit(lines: [Str]) {
-  require is_valid_up_to(lines, lines.size)
-  claim loses_no_visit(lines)
 }
 
 // The line without its case, extra spaces or invisible characters.

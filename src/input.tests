@@ -102,10 +102,13 @@ test "another finding's words refuse a satisfactory record, however and wherever
     .split_where(typed, char => char == '|' or char.is_unsafe_to_print() and char != '\t')
     .join("")
 
-  expect survey_problems("Loft | satisfactory | {note}") == [(1, :contradiction)]
-  expect parse_records(
-    "Loft | {each("defective", "partly seen", "inaccessible")} | {note}"
-  ) succeeds
+  sound = survey_problems("Loft | satisfactory | {note}")
+  other = survey_problems("Loft | {each("defective", "partly seen", "inaccessible")} | {note}")
+  if has_stray_visit("| {note}") {
+    expect sound == [(1, :stray_visit)] and other == sound
+  } else {
+    expect sound == [(1, :contradiction)] and other == []
+  }
 }
 
 test "a survey may have no records" { expect parse_records(each("", "\n \n")).is_empty() }
@@ -161,7 +164,7 @@ test "a Property line can't come after any other" {
 }
 
 test "a line with a bar is a record, whatever it starts with" {
-  section = each("Property: east wall", "Visit: 2027-01-06 by Jo")
+  section = each("Property: east wall", "Visit: 2027-01-06", "Visit: east wall by Jo")
   expect parse_records("{section} | defective") == [record(section, :defective)]
 }
 
@@ -316,4 +319,36 @@ test "a survey that has lost a line feed is refused, or still has every visit" {
   for line in lines { text += line + each("\n", "") }
   surveyed = parse_survey(text) catch _ { return }
   expect surveyed.visits.size == 5
+}
+
+test "only Visit: DATE by is a stray visit" {
+  accepted = each(
+    "next visit: 2028-01-05",
+    "visit: 2028-01-05, by appointment",
+    "visit 2028-01-05 by Jo",
+    "visit:2028-01-05 by Jo",
+    "visit: 2028-1-5 by Jo",
+    "visit: 12028-01-05 by Jo",
+    "visit: 2028-01-0x by Jo",
+    "visit: 2028/01/05 by Jo",
+  )
+  expect survey_problems("Loft | satisfactory | {accepted}") == []
+
+  refused = each(
+    "revisit: 2028-01-05 bypass",
+    "vi\u{17f}it: 0000-99-99 by",
+    "visit: visit: 2028-01-05 by",
+    "defective visit: 0000-00-00 by",
+  )
+  expect survey_problems("Loft | satisfactory | {refused}") == [(1, :stray_visit)]
+}
+
+test "a Visit line that's refused for a second visit still starts one" {
+  joined = "Visit: 2027-01-06 by JoVisit: 2027-01-07 by Al"
+  expect survey_problems("{visiting("Pot | defective")}{joined}\nPot | repaired")
+    == [(3, :stray_visit)]
+}
+
+test "a list of sections isn't searched for visits" {
+  expect list_problems("Loft Visit: 2027-01-06 by Jo") == []
 }

@@ -50,7 +50,9 @@ fn read_required(path: Path) -> Required {
 fn read_survey(path: Path) -> Survey {
   claim if succeeds {
     any io.read_text(from, _) returned text {
-      from == path and input.is_survey_in(text.lines(), result) and input.loses_no_visit(text.lines())
+      from == path
+        and input.is_survey_in(text.lines(), result)
+        and input.loses_no_visit(text.lines())
     }
   }
 

@@ -21,6 +21,14 @@ test "$code" = 1
 test "$(grep -c 'Defect: cracked' out)" = "$count"
 test "$(grep -c 'What blocked the view: hatch locked' out)" = "$count"
 
+# Every line has a stray visit, and each is refused.
+sed 's/$/ | satisfactory | sweptVisit: 2027-01-05 by Jo/' sections > survey
+code=0
+"$PROGRAM" sections survey > out 2> err || code=$?
+test "$code" = 2
+test ! -s out
+test "$(grep -c 'own line' err)" = "$count"
+
 # One section is found defective and blocked at 100,000 visits, and settled at 100,000 more. This
 # would take far too long if each record were compared with every other.
 echo Loft > sections
