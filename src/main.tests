@@ -255,7 +255,7 @@ test "--help describes --short" with scenarios {
     expect run_command("--help").stdout
       .lines()
       .has(
-        "  --short   show only each section's last visit, and every earlier defect or blocked view"
+        "  --short   show only each section's last visit, and every earlier defect, blocked view or repair"
       )
   })
 }
@@ -870,7 +870,7 @@ test "a bad line in an old visit is refused, though a short report wouldn't show
   })
 }
 
-test "a short report keeps each earlier defect and blocked view, settled or not" with scenarios {
+test "a short report keeps each earlier defect, blocked view and repair" with scenarios {
   records = """
     Visit: 2025-01-08 by Inspector A
     Bedroom run | defective | liner cracked
@@ -919,6 +919,7 @@ test "a short report keeps each earlier defect and blocked view, settled or not"
     REPAIRED - a fault was found, and has been put right
       Cowl (not on the required list)
         2025-01-08 (repaired 2026-01-07): Defect: loose
+        2026-01-07: Repaired: refitted
         2027-01-06: Fully seen, and no fault was found.
 
     SATISFACTORY - fully seen, and no fault was found
@@ -926,7 +927,7 @@ test "a short report keeps each earlier defect and blocked view, settled or not"
         2025-01-08 (seen 2026-01-07): Could not be seen. What blocked the view: the hatch was locked
         2027-01-06: Fully seen, and no fault was found.
 
-    This is a short report. Earlier records left out: 3
+    This is a short report. Earlier records left out: 2
 
     """
 
@@ -1139,6 +1140,62 @@ test "a note may give the date of the next visit" with scenarios {
 
   with_files("Loft\n", records, () => {
     expect run_command("sections survey") == CommandResult { exit_code: 0, stdout: expected }
+  })
+}
+
+test "a short report keeps an old repair, with its note" with scenarios {
+  records = """
+    Visit: 2024-01-05 by Inspector A
+    Loft | satisfactory | swept
+    Visit: 2025-01-06 by Inspector A
+    Loft | defective | crack
+    Loft | partly seen | nest at the top
+    Visit: 2026-01-05 by Inspector A
+    Loft | repaired | temporary patch, reline by 2028
+    Loft | satisfactory
+    Visit: 2027-01-05 by Inspector A
+    Loft | satisfactory
+    """
+
+  expected = """
+    FLUE INSPECTION REPORT
+
+    Visit: 2024-01-05 by Inspector A
+    Visit: 2025-01-06 by Inspector A
+    Visit: 2026-01-05 by Inspector A
+    Visit: 2027-01-05 by Inspector A
+
+    Verdict: CLEAR
+
+    Reasons:
+      - Every required section was fully seen, and every recorded defect was repaired.
+
+    DEFECTIVE - a fault was found
+      (none)
+
+    INACCESSIBLE - not fully seen, so a fault can't be ruled out
+      (none)
+
+    UNRECORDED - missing from the survey, so a fault can't be ruled out
+      (none)
+
+    REPAIRED - a fault was found, and has been put right
+      Loft
+        2025-01-06 (repaired 2026-01-05): Defect: crack
+        2025-01-06 (seen 2026-01-05): Only partly seen. What blocked the view: nest at the top
+        2026-01-05: Repaired: temporary patch, reline by 2028
+        2027-01-05: Fully seen, and no fault was found.
+
+    SATISFACTORY - fully seen, and no fault was found
+      (none)
+
+    This is a short report. Earlier records left out: 2
+
+    """
+
+  with_files("Loft\n", records, () => {
+    expect run_command("--short sections survey")
+      == CommandResult { exit_code: 0, stdout: expected }
   })
 }
 

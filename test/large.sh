@@ -45,10 +45,11 @@ test "$(grep -c '(repaired .*): Defect' out)" = "$((count / 2))"
 test "$(grep -c '(seen .*): Could not be seen' out)" = "$((count / 2))"
 test "$(grep -c ': Fully seen' out)" = "$((count / 2))"
 
-# The short report keeps every problem, and of the other records only the last visit's two.
+# The short report keeps every problem and repair, and only the last satisfactory record.
 "$PROGRAM" --short sections survey > out
 grep -qx 'Verdict: CLEAR' out
 test "$(grep -c '(repaired .*): Defect' out)" = "$((count / 2))"
 test "$(grep -c '(seen .*): Could not be seen' out)" = "$((count / 2))"
-test "$(grep -c -e ': Fully seen' -e ': Repaired' out)" = 2
-test "$(tail -n 1 out)" = "This is a short report. Earlier records left out: $((count - 2))"
+test "$(grep -c ': Repaired' out)" = "$((count / 2))"
+test "$(grep -c ': Fully seen' out)" = 1
+test "$(tail -n 1 out)" = "This is a short report. Earlier records left out: $((count / 2 - 1))"
