@@ -165,11 +165,10 @@ pub fn Inspection.report(self, is_short: Bool) -> Text {
   text
 }
 
-// Whether a short report drops the entry, as it does if the place was visited again, unless the
-// entry is a defect or a blocked view.
+// Whether a short report drops the entry, as it does a sound one whose place was visited again.
 fn Inspection.is_left_out(self, at: Int) -> Bool {
   entry = @entries[at]
-  if entry.seen is :faulty | :in_part | :hidden { return false }
+  if entry.seen != :sound { return false }
   last = @entries.find_last_where(other => other.place == entry.place) else panic("it's recorded")
   @visit_of(at) != @visit_of(last)
 }

@@ -1,4 +1,4 @@
-// Shows that no report leaves out a defect or a blocked view, and that a full one has every repair.
+// Shows that no report leaves out a defect, a blocked view or a repair.
 part of owed
 
 pub proof fn hides_nothing(
@@ -15,24 +15,21 @@ pub proof fn hides_nothing(
     == verdict.is_seen_and_sound(required, records)
   claim every name in required { lines(surveyed, sections, length).has("  {name.text}") }
   claim every record in records {
-    not must_appear(record, length)
+    not must_appear(record)
       or lines(surveyed, sections, length)
         .has(problem(record, records.filter(other => other.section.key == record.section.key)))
   }
 
   verdict.follows_the_records(required, records)
   prove is_clear(sections) == (verdict.decide(sections) == :clear)
-  prove every section in sections {
-    covers(lines(surveyed, sections, length), section, length)
-  } by {
+  prove every section in sections { covers(lines(surveyed, sections, length), section) } by {
     is_covered(surveyed, sections, section, length)
   }
 }
 
-spec fn must_appear(record: Record, length: Length) -> Bool {
+spec fn must_appear(record: Record) -> Bool {
   match record.finding {
-    :defective | :partly_seen | :inaccessible => true
-    :repaired => length == :full
+    :defective | :partly_seen | :inaccessible | :repaired => true
     :satisfactory => false
   }
 }
@@ -43,19 +40,19 @@ spec fn problem(record: Record, own: [Record]) -> [u8] {
 }
 
 // Whether the lines name the section, and show each of its problems.
-spec fn covers(report: [[u8]], section: Section, length: Length) -> Bool {
+spec fn covers(report: [[u8]], section: Section) -> Bool {
   report.has("  " + title(section)) and every record in section.records {
-    not must_appear(record, length) or report.has(problem(record, section.records))
+    not must_appear(record) or report.has(problem(record, section.records))
   }
 }
 
 proof fn is_covered(surveyed: Survey, sections: [Section], section: Section, length: Length) {
   require sections.has(section)
-  claim covers(lines(surveyed, sections, length), section, length)
+  claim covers(lines(surveyed, sections, length), section)
 
-  prove covers(entry(section, length), section, length)
+  prove covers(entry(section, length), section)
   prove every which: Group {
-    if belongs(section, which) { covers(group(sections, which, length), section, length) }
+    if belongs(section, which) { covers(group(sections, which, length), section) }
   }
 }
 

@@ -19,6 +19,11 @@ pub proof fn shows_the_last_visit(section: Section, record: Record, day: Date) {
   claim entry(section, :full).has(dated_line(record, section))
 }
 
+// It has every other record but the satisfactory ones too, in the full report's words and order.
+pub proof fn drops_only_sound_records(section: Section) {
+  claim shown(section, :short).filter(must_appear) == section.records.filter(must_appear)
+}
+
 // The number at the end is how many lines the full report has that the short one lacks. If it lacks
 // none, it has no such ending.
 pub proof fn counts_what_is_missing(surveyed: Survey, sections: [Section]) {
