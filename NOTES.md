@@ -1,12 +1,7 @@
 # Notes
 
 ## Open questions about the spec
-- **Should `--short` leave out a defect or a blocked view from an earlier visit?** Its ticket leaves
-  out every earlier line, but rules 4 and 5 say that these are always in the report, and SPEC.md
-  that "a known defect always appears". The ticket doesn't name those rules, so they win: `--short`
-  keeps each such line, settled or not, and doesn't count it as left out. Otherwise a cracked liner
-  that a later visit called satisfactory would be under DEFECTIVE with no word of the crack. To drop
-  the settled ones too, the owner would have to change rules 4 and 5.
+None.
 
 ## Rules that must always hold
 A defect or a blocked view *stands* until a later visit settles it, and never its own.
@@ -37,6 +32,7 @@ A defect or a blocked view *stands* until a later visit settles it, and never it
     seen at the latest visit, and say when each last was.
 16. I never get a report from a survey in which `Visit: DATE by` appears anywhere but at the start
     of a Visit line.
+17. Every repair ever recorded is in my report with its note, full or short.
 
 ## Other rules that a user would notice
 - In a survey with no visits nothing is ever settled, so a section with both an `inaccessible` and a

@@ -119,7 +119,7 @@ fn last_up_to(dates: [Date], day: Date) -> Date? {
 
 // The rest gives the rules in the ticket's words, for claims. `own` has one section's records.
 
-pub spec fn is_problem(record: Record) -> Bool {
+spec fn is_problem(record: Record) -> Bool {
   record.finding is :defective | :partly_seen | :inaccessible
 }
 

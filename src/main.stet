@@ -20,7 +20,7 @@ data Options {
   sections: cli.File,
   // lines of SECTION | satisfactory, defective, partly seen, inaccessible or repaired | NOTE
   survey: cli.File,
-  // show only each section's last visit, and every earlier defect or blocked view
+  // show only each section's last visit, and every earlier defect, blocked view or repair
   short: Bool,
 }
 

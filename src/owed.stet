@@ -147,7 +147,7 @@ pub spec fn shown(section: Section, length: Length) -> [Record] {
 }
 
 pub spec fn is_shown(record: Record, section: Section, length: Length) -> Bool {
-  length == :full or history.is_problem(record) or is_latest(record, section)
+  length == :full or record.finding != :satisfactory or is_latest(record, section)
 }
 
 // Whether no later visit has a record for the section.

@@ -157,10 +157,10 @@ fn dated_lines(section: Section, length: Length) -> List<Text> {
 
 fn last_visit(section: Section) -> Date? { section.records.filter_map(record => record.date).max() }
 
-// A defect or a blocked view is never left out, however old it is, and even if it was settled.
+// A defect, a blocked view or a repair is never left out, however old it is.
 fn is_left_out(record: Record, since: Date?) -> Bool {
   (some(date), some(first_shown)) = (record.date, since) else return false
-  date < first_shown and record.finding is :satisfactory | :repaired
+  date < first_shown and record.finding == :satisfactory
 }
 
 fn closing(sections: [Section]) -> List<Text> {

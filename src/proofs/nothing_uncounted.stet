@@ -22,6 +22,15 @@ pub proof fn shows_the_last_visit(section: Section, record: Record, day: Date) {
 // It has every other record but the satisfactory ones too, in the full report's words and order.
 pub proof fn drops_only_sound_records(section: Section) {
   claim shown(section, :short).filter(must_appear) == section.records.filter(must_appear)
+
+  keeps_what_must_appear(section.records, section)
+}
+
+proof fn keeps_what_must_appear(records: [Record], section: Section) {
+  claim records.filter(record => is_shown(record, section, :short)).filter(must_appear)
+    == records.filter(must_appear)
+
+  if records.size > 0 { keeps_what_must_appear(records[..records.size - 1], section) }
 }
 
 // The number at the end is how many lines the full report has that the short one lacks. If it lacks
