@@ -232,6 +232,7 @@ fn has_stray_visit(line: Str) -> Bool {
   for at in first..words.size {
     invariant every done in first..at { not has_visit_at(words, done) }
 
+    prove starts_with_visit(words.bytes[at..]) == has_visit_at(searched(line), at)
     if starts_with_visit(words.bytes[at..]) { return true }
   }
 
@@ -628,9 +629,6 @@ proof fn last_visit_is_latest(lines: [Str], survey: Survey) {
   claim ends_with_latest_visit(survey)
 
   dates_rise(lines, lines.size)
-  prove last_visit_date(lines) == survey.visits.last()?.date
-  prove every visit in survey.visits { is_no_later(visit.date, last_visit_date(lines)) }
-  prove every record in survey.records { is_no_later(record.date, last_visit_date(lines)) }
 }
 
 proof fn dates_rise(lines: [Str], end: Int) {

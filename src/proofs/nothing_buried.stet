@@ -42,8 +42,6 @@ proof fn property_starts_with_p(line: Str) {
   spaced = names.single_spaced(line)
   prove spaced.bytes.first() is some('p' | 'P')
   p_is_a_char(spaced)
-  prove names.visible_part(spaced).chars.remaining().first() is some('p' | 'P')
-  p_is_a_char(names.visible_part(spaced))
   folding_keeps_p(names.visible_part(spaced))
 }
 

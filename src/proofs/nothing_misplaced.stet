@@ -123,7 +123,6 @@ proof fn under_heading(surveyed: Survey, sections: [Section], wanted: [u8], leng
   }
 
   top: [[u8]] = ["FLUE INSPECTION REPORT", ""] + particulars(surveyed) + [verdict_line(sections)]
-  prove every line in top { not is_indented(line) }
   nothing_under(top, wanted)
   under_block(top, "Reasons:", reasons(surveyed, sections), wanted)
   to_reasons = opening(surveyed, sections) + reasons(surveyed, sections)
