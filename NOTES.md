@@ -1,47 +1,37 @@
 # Notes
 
-## Open questions about the spec
-None.
-
 ## Rules that must always hold
-A defect or a blocked view *stands* until a later visit settles it, and never its own.
-
-1. My flue is never called clear if a required section wasn't recorded, or a blocked view stands.
-2. My flue is never called clear while a defect stands.
-3. A section in which a blocked view stands never reads as satisfactory.
-4. Every defect and blocked view ever recorded is in my report, full or short, settled or not,
-   however incomplete the survey, and whatever other records say about that section.
-5. If the inspector noted what the defect was, or what blocked the view, my report says so.
-6. Every required section is in my report, in exactly one group.
-7. If every required section was seen and nothing stands, I'm told that the flue is clear. If not,
+1. My flue is never called clear if a required section wasn't recorded, or while a defect or a
+   blocked view *stands*. A defect stands until a later visit records its repair, and a blocked view
+   until a later visit sees the whole section. Neither is ever settled by its own visit.
+2. If every required section was seen and nothing stands, I'm told that the flue is clear. If not,
    I'm told why.
+3. If my flue is called clear, the reasons name exactly those required sections that weren't fully
+   seen at the latest visit, and say when each last was.
+4. Every required section is in my report, in exactly one group. A section in which a blocked view
+   stands never reads as satisfactory.
+5. Every defect, blocked view and repair ever recorded is in my report, with any note that the
+   inspector made of it. That holds in a full or a short report, settled or not, however incomplete
+   the survey, and whatever other records say about that section.
+6. The short report gives the same verdict, reasons and exit code as the full one, with each
+   section in the same group. It shows every record from each section's last visit, and tells me
+   exactly how many records it left out.
+7. Names that differ only in curly or straight quotes, or in the hyphens and dashes that README.md
+   lists, are one section, in one group. Names that differ in a digit, an accent or any other
+   punctuation are different sections.
 8. I never get a report from a survey in which a satisfactory record's note says "defective",
    "partly seen" or "inaccessible", or a repaired record's note says either of the last two.
-9. Names that differ only in curly or straight quotes, or in the hyphens and dashes that README.md
-   lists, are one section, in one group.
-10. Names that differ in a digit, an accent or any other punctuation are different sections.
-11. A defect counts against my flue until a later visit records its repair, and a blocked view until
-    a later visit sees the whole section.
-12. A survey with no `Property:` or `Visit:` line gives the report that it gave before there were
-    such lines, unless rule 16 refuses it.
-13. The short report gives the same verdict, reasons and exit code as the full one, with each
-    section in the same group.
-14. The short report shows every record from each section's last visit, and tells me exactly how
-    many records it left out.
-15. If my flue is called clear, the reasons name exactly those required sections that weren't fully
-    seen at the latest visit, and say when each last was.
-16. I never get a report from a survey in which `Visit: DATE by` appears anywhere but at the start
-    of a Visit line.
-17. Every repair ever recorded is in my report with its note, full or short.
+9. I never get a report from a survey in which `Visit: DATE by` appears anywhere but at the start
+   of a Visit line.
 
 ## Other rules that a user would notice
 - In a survey with no visits nothing is ever settled, so a section with both an `inaccessible` and a
   `satisfactory` record stays inaccessible.
-- A line with a `|` is always a record, even if it starts with `Property:` or `Visit:`. Rule 16 may
+- A line with a `|` is always a record, even if it starts with `Property:` or `Visit:`. Rule 9 may
   still refuse it.
-- A line that breaks rule 16 gets that message, whatever else is wrong with it. Unless it's a Visit
+- A line that breaks rule 9 gets that message, whatever else is wrong with it. Unless it's a Visit
   line too, it starts no visit, so the records below it may be refused on its account.
-- Rule 16 takes only the digits 0 to 9 and plain hyphens for a date, and needs the space after the
+- Rule 9 takes only the digits 0 to 9 and plain hyphens for a date, and needs the space after the
   colon. It also matches inside longer words, as in "revisit: 2028-01-05 bypass".
 - The list of sections isn't searched for `Visit: DATE by`, but a section with that in its name can
   never be recorded.
