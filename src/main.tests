@@ -1,7 +1,9 @@
 // These tests run the real main on a simulated machine.
 import server/scenarios { CommandResult, run_command, start_command, write_file }
+import ./end_to_end/messages
 import ./model { Entry, Inspection, Place, Seen }
 
+// The two files are named "sections" and "survey".
 fn with_files(sections: Str, records: [u8], scene: fn()) {
   scenarios.run(main, autostart: false, () => {
     write_file("sections", sections)
@@ -10,35 +12,47 @@ fn with_files(sections: Str, records: [u8], scene: fn()) {
   })
 }
 
-fn refused(messages: [Str]) -> CommandResult {
-  stderr = messages.map(message => "flue-report: {message}\n").join("")
+fn run_with(arguments: Str, sections: Str, records: [u8]) -> CommandResult {
+  var outcome: CommandResult? = none
+  with_files(sections, records, () => { outcome = run_command(arguments) })
+  outcome else panic("the command was run")
+}
+
+fn run(sections: Str, records: [u8]) -> CommandResult {
+  run_with("sections survey", sections, records)
+}
+
+fn run_short(sections: Str, records: [u8]) -> CommandResult {
+  run_with("--short sections survey", sections, records)
+}
+
+fn clear(stdout: Str) -> CommandResult { CommandResult { exit_code: 0, stdout } }
+
+fn not_clear(stdout: Str) -> CommandResult { CommandResult { exit_code: 1, stdout } }
+
+fn refused(complaints: [Str]) -> CommandResult {
+  stderr = complaints.map(complaint => "flue-report: {complaint}\n").join("")
   CommandResult { exit_code: 2, stderr: stderr + "flue-report: no report was written\n" }
 }
 
 test "a clear flue exits with 0" with scenarios {
-  with_files("Hearth\nLoft run\n", "loft  run | Satisfactory\r\nHearth | satisfactory", () => {
-    result = run_command("sections survey")
-    expect (result.exit_code, result.stderr) == (0, "")
-    expect result.stdout.lines()[2] == "Verdict: CLEAR"
-  })
+  result = run("Hearth\nLoft run\n", "loft  run | Satisfactory\r\nHearth | satisfactory")
+  expect (result.exit_code, result.stderr) == (0, "")
+  expect result.stdout.lines()[2] == "Verdict: CLEAR"
 }
 
 test "any other flue gets its report, and exits with 1" with scenarios {
   records = each("", "Loft | defective", "Loft | partly seen", "Loft | inaccessible")
-  with_files("Loft\n", records, () => {
-    result = run_command("sections survey")
-    expect (result.exit_code, result.stderr) == (1, "")
-    expect result.stdout.lines()[2].starts_with("Verdict: NOT CLEAR")
-  })
+  result = run("Loft\n", records)
+  expect (result.exit_code, result.stderr) == (1, "")
+  expect result.stdout.lines()[2].starts_with("Verdict: NOT CLEAR")
 }
 
 test "a record doesn't clear a section whose name is only like its own" with scenarios {
   (listed, recorded) = each(("Bend 1.5", "Bend 15"), ("Flue A", "Flue A'"), ("Côte", "Cote"))
-  with_files(listed, "{recorded} | satisfactory", () => {
-    result = run_command("sections survey")
-    expect result.exit_code == 1
-    expect result.stdout.lines().has("  - No survey record: {listed}")
-  })
+  result = run(listed, "{recorded} | satisfactory")
+  expect result.exit_code == 1
+  expect result.stdout.lines().has("  - No survey record: {listed}")
 }
 
 test "a curly apostrophe doesn't put one section in two groups" with scenarios {
@@ -73,52 +87,40 @@ test "a curly apostrophe doesn't put one section in two groups" with scenarios {
 
     """
 
-  with_files("Child's room\nBend 15\n", records, () => {
-    expect run_command("sections survey") == CommandResult { exit_code: 1, stdout: expected }
-  })
+  expect run("Child's room\nBend 15\n", records) == not_clear(expected)
 }
 
 test "a name matches with other quotes or dashes, and is shown as the list spells it"
     with scenarios {
   records = "owner's study | satisfactory\n6” liner | satisfactory\nLoft – east | satisfactory\n"
-  with_files("Owner’s study\n6\" liner\nLoft - east\n", records, () => {
-    result = run_command("sections survey")
-    expect (result.exit_code, result.stderr) == (0, "")
-    expect result.stdout.ends_with("was found\n  Owner’s study\n  6\" liner\n  Loft - east\n")
-  })
+  result = run("Owner’s study\n6\" liner\nLoft - east\n", records)
+  expect (result.exit_code, result.stderr) == (0, "")
+  expect result.stdout.ends_with("was found\n  Owner’s study\n  6\" liner\n  Loft - east\n")
 }
 
 test "listed names that differ only in a dash are a repeat" with scenarios {
-  with_files("Loft - east\nHearth\nLoft — east\n", "Hearth | satisfactory\n", () => {
-    expect run_command("sections survey") == refused([
-      "sections:3: this section is already listed, and each needs a name of its own: \"Loft — east\"",
-    ])
-  })
+  expect run("Loft - east\nHearth\nLoft — east\n", "Hearth | satisfactory\n")
+    == refused(["sections:3: {messages.repeated_name}: \"Loft — east\""])
 }
 
 test "invisible characters can't indent a name, or pass for a note" with scenarios {
   records = "Hearth | defective | \u{200b}\nLoft | defective | cracked"
-  with_files("Hearth\n\u{feff} \u{200b} Loft", records, () => {
-    expect run_command("sections survey").stdout.split_text("\n\n").get(3) == """
-      DEFECTIVE - a fault was found
-        Hearth
-          Defect: no details were noted
-        Loft
-          Defect: cracked
-      """
-  })
+  expect run("Hearth\n\u{feff} \u{200b} Loft", records).stdout.split_text("\n\n").get(3) == """
+    DEFECTIVE - a fault was found
+      Hearth
+        Defect: no details were noted
+      Loft
+        Defect: cracked
+    """
 }
 
 test "each bad line is quoted, and there's no report" with scenarios {
-  with_files("Loft\n", "Loft | satisfactory\nLoft | defectve | cracked\nPot\u{1b}[2J\n", () => {
-    expect run_command("sections survey") == refused([
-      "survey:2: the finding must be satisfactory, defective, partly seen or inaccessible, or repaired on a return visit: \"Loft | defectve | cracked\"",
-      "survey:3: the line has a control character or a text direction mark: \"Pot\u{fffd}[2J\"",
-    ])
-  })
+  records = "Loft | satisfactory\nLoft | defectve | cracked\nPot\u{1b}[2J\n"
+  expect run("Loft\n", records) == refused([
+    "survey:2: {messages.unknown_finding}: \"Loft | defectve | cracked\"",
+    "survey:3: {messages.control_character}: \"Pot\u{fffd}[2J\"",
+  ])
 }
-
-const contradiction = "the note contradicts satisfactory by saying defective, partly seen or inaccessible, so change the finding or reword the note"
 
 test "a satisfactory record whose note gives another finding is refused" with scenarios {
   (listed, line) = each(
@@ -126,19 +128,16 @@ test "a satisfactory record whose note gives another finding is refused" with sc
     ("Pot", "Pot | satisfactory | defective cowl replaced"),
     ("Pot", "Pot | satisfactory | not defective"),
   )
-  with_files("{listed}\n", "{line}\n", () => {
-    expect run_command("sections survey") == refused(["survey:1: {contradiction}: \"{line}\""])
-  })
+  expect run("{listed}\n", "{line}\n")
+    == refused(["survey:1: {messages.contradiction}: \"{line}\""])
 }
 
 test "a contradiction is quoted along with the survey's other bad lines" with scenarios {
   line = "Loft | Satisfactory | upper half INACCESSIBLE, hatch locked"
-  with_files("Hearth\nLoft\n", "Hearth | ok\n{line}\n", () => {
-    expect run_command("sections survey") == refused([
-      "survey:1: the finding must be satisfactory, defective, partly seen or inaccessible, or repaired on a return visit: \"Hearth | ok\"",
-      "survey:2: {contradiction}: \"{line}\"",
-    ])
-  })
+  expect run("Hearth\nLoft\n", "Hearth | ok\n{line}\n") == refused([
+    "survey:1: {messages.unknown_finding}: \"Hearth | ok\"",
+    "survey:2: {messages.contradiction}: \"{line}\"",
+  ])
 }
 
 test "a note that only comes close to another finding is accepted" with scenarios {
@@ -147,18 +146,16 @@ test "a note that only comes close to another finding is accepted" with scenario
     Loft | satisfactory | accessible by the hatch
     """
 
-  with_files("Hearth\nLoft\n", records, () => {
-    result = run_command("sections survey")
-    expect (result.exit_code, result.stderr) == (0, "")
-    expect result.stdout.ends_with("""
-      SATISFACTORY - fully seen, and no fault was found
-        Hearth
-          Note: no defects; partly rebuilt, and seen from below
-        Loft
-          Note: accessible by the hatch
+  result = run("Hearth\nLoft\n", records)
+  expect (result.exit_code, result.stderr) == (0, "")
+  expect result.stdout.ends_with("""
+    SATISFACTORY - fully seen, and no fault was found
+      Hearth
+        Note: no defects; partly rebuilt, and seen from below
+      Loft
+        Note: accessible by the hatch
 
-      """)
-  })
+    """)
 }
 
 test "a problem's note may use any finding's words" with scenarios {
@@ -167,23 +164,19 @@ test "a problem's note may use any finding's words" with scenarios {
     Pot | defective | defective cowl, otherwise satisfactory
     """
 
-  with_files("Loft\nPot\n", records, () => {
-    result = run_command("sections survey")
-    expect (result.exit_code, result.stderr) == (1, "")
-    expect result.stdout.contains("  Pot\n    Defect: defective cowl, otherwise satisfactory\n")
-    expect result.stdout.contains(
-      "  Loft\n    Only partly seen. What blocked the view: the upper half is inaccessible\n"
-    )
-  })
+  result = run("Loft\nPot\n", records)
+  expect (result.exit_code, result.stderr) == (1, "")
+  expect result.stdout.contains("  Pot\n    Defect: defective cowl, otherwise satisfactory\n")
+  expect result.stdout.contains(
+    "  Loft\n    Only partly seen. What blocked the view: the upper half is inaccessible\n"
+  )
 }
 
 test "a refusal shows where an invisible character is" with scenarios {
-  with_files("Loft\n", "Loft | satisfactory\u{200b}\n\u{feff}\n", () => {
-    expect run_command("sections survey") == refused([
-      "survey:1: the finding must be satisfactory, defective, partly seen or inaccessible, or repaired on a return visit: \"Loft | satisfactory\u{fffd}\"",
-      "survey:2: expected SECTION | FINDING, or SECTION | FINDING | NOTE: \"\u{fffd}\"",
-    ])
-  })
+  expect run("Loft\n", "Loft | satisfactory\u{200b}\n\u{feff}\n") == refused([
+    "survey:1: {messages.unknown_finding}: \"Loft | satisfactory\u{fffd}\"",
+    "survey:2: {messages.not_a_record}: \"\u{fffd}\"",
+  ])
 }
 
 // Returns the survey's one line as a reader would see it in the refusal, or none if it's accepted.
@@ -213,51 +206,40 @@ test "a refused line's fault is marked, or can be seen without a mark" {
 }
 
 test "an empty list of sections is refused, and not called clear" with scenarios {
-  with_files(each("", "\n \n", "\u{feff}"), each("", "Loft | satisfactory"), () => {
-    expect run_command("sections survey") == refused(["sections: no sections are listed"])
-  })
+  expect run(each("", "\n \n", "\u{feff}"), each("", "Loft | satisfactory"))
+    == refused(["sections: no sections are listed"])
 }
 
 test "an unseen section can't share its title with a satisfactory one" with scenarios {
   pasted = "Cowl (not on the required list)"
-  with_files(pasted, "{pasted} | inaccessible\nCowl | satisfactory", () => {
-    expect run_command("sections survey") == refused([
-      "sections:1: a name can't be (none), or end in (not on the required list): \"{pasted}\"",
-    ])
-  })
+  expect run(pasted, "{pasted} | inaccessible\nCowl | satisfactory")
+    == refused(["sections:1: {messages.reserved_name}: \"{pasted}\""])
 }
 
 test "files in the wrong order are refused" with scenarios {
-  with_files("Loft\n", "Loft | defective\n", () => {
-    expect run_command("survey sections") == refused([
-      "survey:1: a section's name can't contain | (the list of sections is the first file): \"Loft | defective\"",
-    ])
-  })
+  expect run_with("survey sections", "Loft\n", "Loft | defective\n")
+    == refused(["survey:1: {messages.bar_in_name}: \"Loft | defective\""])
 }
 
 test "a file that can't be read is refused" with scenarios {
-  with_files("Loft\n", [0xff, 0xfe, 'L', 0], () => {
-    expect run_command("missing survey") == refused(["missing: no such file or folder"])
-    expect run_command("sections missing") == refused(["missing: no such file or folder"])
-    expect run_command("sections survey") == refused(["survey: it isn't UTF-8 text"])
-  })
+  utf16: List<u8> = [0xff, 0xfe, 'L', 0]
+  expect run_with("missing survey", "Loft\n", utf16) == refused(["missing: no such file or folder"])
+  expect run_with("sections missing", "Loft\n", utf16)
+    == refused(["missing: no such file or folder"])
+  expect run("Loft\n", utf16) == refused(["survey: it isn't UTF-8 text"])
 }
 
 test "both files have to be named" with scenarios {
-  with_files("Loft\n", "", () => {
-    expect run_command("sections").exit_code == 2
-    expect run_command("--help").stdout.contains("flue-report [options] SECTIONS SURVEY")
-  })
+  expect run_with("sections", "Loft\n", "").exit_code == 2
+  expect run_with("--help", "Loft\n", "").stdout.contains("flue-report [options] SECTIONS SURVEY")
 }
 
 test "--help describes --short" with scenarios {
-  with_files("", "", () => {
-    expect run_command("--help").stdout
-      .lines()
-      .has(
-        "  --short   show only each section's last visit, and every earlier defect, blocked view or repair"
-      )
-  })
+  expect run_with("--help", "", "").stdout
+    .lines()
+    .has(
+      "  --short   show only each section's last visit, and every earlier defect, blocked view or repair"
+    )
 }
 
 test "a report that couldn't be written exits with 3" with scenarios {
@@ -304,9 +286,7 @@ test "a survey may name the property and have no visits" with scenarios {
 
     """
 
-  with_files("Visit\nPot\n", records, () => {
-    expect run_command("sections survey") == CommandResult { exit_code: 1, stdout: expected }
-  })
+  expect run("Visit\nPot\n", records) == not_clear(expected)
 }
 
 test "two visits on one day are refused" with scenarios {
@@ -317,11 +297,8 @@ test "two visits on one day are refused" with scenarios {
     Loft | satisfactory
     """
 
-  with_files("Loft\n", records, () => {
-    expect run_command("sections survey") == refused([
-      "survey:3: a visit's date must be later than that of the visit before: \"Visit: 2027-01-20 by Inspector B\"",
-    ])
-  })
+  expect run("Loft\n", records)
+    == refused(["survey:3: {messages.early_visit}: \"Visit: 2027-01-20 by Inspector B\""])
 }
 
 test "a return visit may settle one view, and find another blocked" with scenarios {
@@ -375,9 +352,7 @@ test "a return visit may settle one view, and find another blocked" with scenari
 
     """
 
-  with_files("Hearth\nLoft\nAttic run\nPot\n", records, () => {
-    expect run_command("sections survey") == CommandResult { exit_code: 1, stdout: expected }
-  })
+  expect run("Hearth\nLoft\nAttic run\nPot\n", records) == not_clear(expected)
 }
 
 test "a flue is clear once its defect is repaired and its attic seen, and keeps its history"
@@ -431,9 +406,7 @@ test "a flue is clear once its defect is repaired and its attic seen, and keeps 
 
     """
 
-  with_files("Hearth\nBedroom run\nAttic run\n", records, () => {
-    expect run_command("sections survey") == CommandResult { exit_code: 0, stdout: expected }
-  })
+  expect run("Hearth\nBedroom run\nAttic run\n", records) == clear(expected)
 }
 
 test "a sound record doesn't settle a defect, nor a repair a blocked view" with scenarios {
@@ -478,9 +451,7 @@ test "a sound record doesn't settle a defect, nor a repair a blocked view" with 
 
     """
 
-  with_files("Bedroom run\nBend\n", records, () => {
-    expect run_command("sections survey") == CommandResult { exit_code: 1, stdout: expected }
-  })
+  expect run("Bedroom run\nBend\n", records) == not_clear(expected)
 }
 
 test "a fault that remains after one repair is settled by the next" with scenarios {
@@ -544,9 +515,7 @@ test "a fault that remains after one repair is settled by the next" with scenari
 
     """
 
-  with_files("Child's room\nPot\n", records, () => {
-    expect run_command("sections survey") == CommandResult { exit_code: 0, stdout: expected }
-  })
+  expect run("Child's room\nPot\n", records) == clear(expected)
 }
 
 test "a defect can't be repaired at the visit that found it" with scenarios {
@@ -556,11 +525,8 @@ test "a defect can't be repaired at the visit that found it" with scenarios {
     Pot | repaired | cowl refitted
     """
 
-  with_files("Pot\n", records, () => {
-    expect run_command("sections survey") == refused([
-      "survey:3: this section had no unrepaired defect from an earlier visit, so it can't be repaired: \"Pot | repaired | cowl refitted\"",
-    ])
-  })
+  expect run("Pot\n", records)
+    == refused(["survey:3: {messages.nothing_to_repair}: \"Pot | repaired | cowl refitted\""])
 }
 
 test "a repair whose note tells of a blocked view is refused" with scenarios {
@@ -571,11 +537,9 @@ test "a repair whose note tells of a blocked view is refused" with scenarios {
     Loft | repaired | joint sealed, upper half Inaccessible
     """
 
-  with_files("Loft\n", records, () => {
-    expect run_command("sections survey") == refused([
-      "survey:4: the note contradicts repaired by saying partly seen or inaccessible, so give the blocked view a record of its own or reword the note: \"Loft | repaired | joint sealed, upper half Inaccessible\"",
-    ])
-  })
+  expect run("Loft\n", records) == refused([
+    "survey:4: {messages.unseen_repair}: \"Loft | repaired | joint sealed, upper half Inaccessible\"",
+  ])
 }
 
 test "only --short leaves out a sound flue's earlier visits" with scenarios {
@@ -658,11 +622,8 @@ test "only --short leaves out a sound flue's earlier visits" with scenarios {
 
     """
 
-  with_files("Hearth\nAttic run\n", records, () => {
-    expect run_command("--short sections survey")
-      == CommandResult { exit_code: 0, stdout: expected }
-    expect run_command("sections survey") == CommandResult { exit_code: 0, stdout: full }
-  })
+  expect run_short("Hearth\nAttic run\n", records) == clear(expected)
+  expect run("Hearth\nAttic run\n", records) == clear(full)
 }
 
 test "a section's last visit may be earlier than the survey's" with scenarios {
@@ -709,10 +670,7 @@ test "a section's last visit may be earlier than the survey's" with scenarios {
 
     """
 
-  with_files("Hearth\nChild's room\nChimney pot\n", records, () => {
-    expect run_command("--short sections survey")
-      == CommandResult { exit_code: 1, stdout: expected }
-  })
+  expect run_short("Hearth\nChild's room\nChimney pot\n", records) == not_clear(expected)
 }
 
 test "a short report has every record of a section's last visit" with scenarios {
@@ -764,10 +722,7 @@ test "a short report has every record of a section's last visit" with scenarios 
 
     """
 
-  with_files("Hearth\nBedroom run\nAttic run\n", records, () => {
-    expect run_command("--short sections survey")
-      == CommandResult { exit_code: 1, stdout: expected }
-  })
+  expect run_short("Hearth\nBedroom run\nAttic run\n", records) == not_clear(expected)
 }
 
 test "a short report that leaves nothing out adds nothing" with scenarios {
@@ -807,10 +762,7 @@ test "a short report that leaves nothing out adds nothing" with scenarios {
 
     """
 
-  with_files("Hearth\nAttic run\n", records, () => {
-    expect run_command("--short sections survey")
-      == CommandResult { exit_code: 0, stdout: expected }
-  })
+  expect run_short("Hearth\nAttic run\n", records) == clear(expected)
 }
 
 test "--short changes nothing if there are no visits" with scenarios {
@@ -848,10 +800,7 @@ test "--short changes nothing if there are no visits" with scenarios {
 
     """
 
-  with_files("Hearth\nAttic run\n", records, () => {
-    expect run_command("--short sections survey")
-      == CommandResult { exit_code: 0, stdout: expected }
-  })
+  expect run_short("Hearth\nAttic run\n", records) == clear(expected)
 }
 
 test "a bad line in an old visit is refused, though a short report wouldn't show it"
@@ -863,11 +812,8 @@ test "a bad line in an old visit is refused, though a short report wouldn't show
     Hearth | satisfactory
     """
 
-  with_files("Hearth\n", records, () => {
-    expect run_command("--short sections survey") == refused([
-      "survey:2: the finding must be satisfactory, defective, partly seen or inaccessible, or repaired on a return visit: \"Hearth | fine\"",
-    ])
-  })
+  expect run_short("Hearth\n", records)
+    == refused(["survey:2: {messages.unknown_finding}: \"Hearth | fine\""])
 }
 
 test "a short report keeps each earlier defect, blocked view and repair" with scenarios {
@@ -931,10 +877,7 @@ test "a short report keeps each earlier defect, blocked view and repair" with sc
 
     """
 
-  with_files("Bedroom run\nBend\nAttic run\n", records, () => {
-    expect run_command("--short sections survey")
-      == CommandResult { exit_code: 1, stdout: expected }
-  })
+  expect run_short("Bedroom run\nBend\nAttic run\n", records) == not_clear(expected)
 }
 
 test "a clear flue's reasons name a section that the latest visit missed" with scenarios {
@@ -976,9 +919,7 @@ test "a clear flue's reasons name a section that the latest visit missed" with s
 
     """
 
-  with_files("Loft\nHearth\n", records, () => {
-    expect run_command("sections survey") == CommandResult { exit_code: 0, stdout: expected }
-  })
+  expect run("Loft\nHearth\n", records) == clear(expected)
 }
 
 test "a visit with no records misses every required section, and a repair isn't a look"
@@ -1035,10 +976,7 @@ test "a visit with no records misses every required section, and a repair isn't 
 
     """
 
-  with_files("Pot\nLoft\nHearth\n", records, () => {
-    expect run_command("--short sections survey")
-      == CommandResult { exit_code: 0, stdout: expected }
-  })
+  expect run_short("Pot\nLoft\nHearth\n", records) == clear(expected)
 }
 
 test "the reasons for NOT CLEAR don't name a section that the latest visit missed" with scenarios {
@@ -1078,13 +1016,8 @@ test "the reasons for NOT CLEAR don't name a section that the latest visit misse
 
     """
 
-  with_files("Loft\nHearth\n", records, () => {
-    expect run_command("sections survey") == CommandResult { exit_code: 1, stdout: expected }
-  })
+  expect run("Loft\nHearth\n", records) == not_clear(expected)
 }
-
-const stray_visit =
-  "a visit must be on its own line, so split this line, or reword it to avoid Visit: DATE by"
 
 test "a visit that ran into another line is refused" with scenarios {
   (above, line, below) = each(
@@ -1102,9 +1035,8 @@ test "a visit that ran into another line is refused" with scenarios {
     ("", "Loft | satisfactory | next visit: 2028-01-05 by appointment", ""),
   )
   number = above.count("\n") + 1
-  with_files("Loft\n", "{above}{line}\n{below}", () => {
-    expect run_command("sections survey") == refused(["survey:{number}: {stray_visit}: \"{line}\""])
-  })
+  expect run("Loft\n", "{above}{line}\n{below}")
+    == refused(["survey:{number}: {messages.stray_visit}: \"{line}\""])
 }
 
 test "a note may give the date of the next visit" with scenarios {
@@ -1138,9 +1070,7 @@ test "a note may give the date of the next visit" with scenarios {
 
     """
 
-  with_files("Loft\n", records, () => {
-    expect run_command("sections survey") == CommandResult { exit_code: 0, stdout: expected }
-  })
+  expect run("Loft\n", records) == clear(expected)
 }
 
 test "a short report keeps an old repair, with its note" with scenarios {
@@ -1193,10 +1123,7 @@ test "a short report keeps an old repair, with its note" with scenarios {
 
     """
 
-  with_files("Loft\n", records, () => {
-    expect run_command("--short sections survey")
-      == CommandResult { exit_code: 0, stdout: expected }
-  })
+  expect run_short("Loft\n", records) == clear(expected)
 }
 
 fn expect_agreement(inspection: Inspection) {
@@ -1212,9 +1139,9 @@ fn expect_agreement(inspection: Inspection) {
 
     if contradictions + unseen_repairs + idle_repairs > 0 {
       expect (result.exit_code, result.stdout) == (2, "")
-      expect result.stderr.count(contradiction) == contradictions
-      expect result.stderr.count("the note contradicts repaired") == unseen_repairs
-      expect result.stderr.count("had no unrepaired defect") == idle_repairs
+      expect result.stderr.count(messages.contradiction) == contradictions
+      expect result.stderr.count(messages.unseen_repair) == unseen_repairs
+      expect result.stderr.count(messages.nothing_to_repair) == idle_repairs
       expect short == result
     } else {
       exit_code = if inspection.is_clear() { 0 } else { 1 }
