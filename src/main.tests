@@ -53,6 +53,39 @@ test "files in the wrong order are refused" with scenarios {
     == refused(["survey:1: {messages.bar_in_name}: \"Loft | defective\""])
 }
 
+test "the files may have a byte order mark and CR LF, and needn't end in a line feed"
+    with scenarios {
+  records = "\u{feff}Hearth | satisfactory\r\nLoft | satisfactory\r\nLotf | inaccessible\r\nCowl | defective |"
+
+  expected = """
+    FLUE INSPECTION REPORT
+
+    Verdict: NOT CLEAR - defective, and the survey is incomplete
+
+    Reasons:
+      - Defect found: Cowl (not on the required list)
+      - Could not be seen: Lotf (not on the required list)
+
+    DEFECTIVE - a fault was found
+      Cowl (not on the required list)
+        Defect: no details were noted
+
+    INACCESSIBLE - not fully seen, so a fault can't be ruled out
+      Lotf (not on the required list)
+        Could not be seen. What blocked the view was not noted.
+
+    UNRECORDED - missing from the survey, so a fault can't be ruled out
+      (none)
+
+    SATISFACTORY - fully seen, and no fault was found
+      Hearth
+      Loft
+
+    """
+
+  expect run("\u{feff}Hearth\r\nLoft\r\n", records) == not_clear(expected)
+}
+
 test "a file that can't be read is refused" with scenarios {
   utf16: List<u8> = [0xff, 0xfe, 'L', 0]
   expect run_with("missing survey", "Loft\n", utf16) == refused(["missing: no such file or folder"])

@@ -1,9 +1,11 @@
 // What a refusal says of each kind of bad line. These are typed out, and not taken from input.stet,
 // so that a change to a message fails a test.
 pub const bar_in_name = "a section's name can't contain | (the list of sections is the first file)"
+pub const before_any_visit = "a record can't be above the first Visit line"
 pub const contradiction = "the note contradicts satisfactory by saying defective, partly seen or inaccessible, so change the finding or reword the note"
 pub const control_character = "the line has a control character or a text direction mark"
 pub const early_visit = "a visit's date must be later than that of the visit before"
+pub const not_a_date = "the date must be a real day, written YYYY-MM-DD"
 pub const not_a_record = "expected SECTION | FINDING, or SECTION | FINDING | NOTE"
 
 pub const nothing_to_repair =

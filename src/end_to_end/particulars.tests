@@ -42,6 +42,56 @@ test "a survey may name the property and have no visits" with scenarios {
   expect run("Visit\nPot\n", records) == not_clear(expected)
 }
 
+test "a Property line that ran into a record is read as a record for an unlisted section"
+    with scenarios {
+  expected = """
+    FLUE INSPECTION REPORT
+
+    Verdict: NOT CLEAR - the survey is incomplete
+
+    Reasons:
+      - No survey record: Loft
+
+    DEFECTIVE - a fault was found
+      (none)
+
+    INACCESSIBLE - not fully seen, so a fault can't be ruled out
+      (none)
+
+    UNRECORDED - missing from the survey, so a fault can't be ruled out
+      Loft
+
+    SATISFACTORY - fully seen, and no fault was found
+      Property: 14 Mill LaneLoft (not on the required list)
+
+    """
+
+  expect run("Loft\n", "Property: 14 Mill LaneLoft | satisfactory\n") == not_clear(expected)
+}
+
+test "a record above the first visit is refused" with scenarios {
+  records = """
+    Hearth | satisfactory
+    Visit: 2027-01-06 by Inspector A
+    Loft | satisfactory
+
+    """
+
+  expect run("Hearth\nLoft\n", records)
+    == refused(["survey:1: {messages.before_any_visit}: \"Hearth | satisfactory\""])
+}
+
+test "a visit on a day that doesn't exist is refused" with scenarios {
+  records = """
+    Visit: 2027-02-29 by Inspector A
+    Loft | satisfactory
+
+    """
+
+  expect run("Loft\n", records)
+    == refused(["survey:1: {messages.not_a_date}: \"Visit: 2027-02-29 by Inspector A\""])
+}
+
 test "two visits on one day are refused" with scenarios {
   records = """
     Visit: 2027-01-20 by Inspector A

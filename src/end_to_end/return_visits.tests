@@ -230,3 +230,18 @@ test "a defect can't be repaired at the visit that found it" with scenarios {
   expect run("Pot\n", records)
     == refused(["survey:3: {messages.nothing_to_repair}: \"Pot | repaired | cowl refitted\""])
 }
+
+test "a defect can't be repaired again once it's settled" with scenarios {
+  records = """
+    Visit: 2025-01-06 by Inspector A
+    Pot | defective | loose cowl
+    Visit: 2026-01-06 by Inspector A
+    Pot | repaired | refitted
+    Visit: 2027-01-06 by Inspector A
+    Pot | repaired | refitted again
+
+    """
+
+  expect run("Pot\n", records)
+    == refused(["survey:6: {messages.nothing_to_repair}: \"Pot | repaired | refitted again\""])
+}

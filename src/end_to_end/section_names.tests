@@ -53,6 +53,40 @@ test "a record doesn't clear a section whose name is only like its own" with sce
   expect result.stdout.lines().has("  - No survey record: {listed}")
 }
 
+test "an accented name matches in any case, but not without its accent" with scenarios {
+  records = """
+    CHEMINÉE | satisfactory | swept,   no  soot
+    Cote | satisfactory
+
+    """
+
+  expected = """
+    FLUE INSPECTION REPORT
+
+    Verdict: NOT CLEAR - the survey is incomplete
+
+    Reasons:
+      - No survey record: Côte
+
+    DEFECTIVE - a fault was found
+      (none)
+
+    INACCESSIBLE - not fully seen, so a fault can't be ruled out
+      (none)
+
+    UNRECORDED - missing from the survey, so a fault can't be ruled out
+      Côte
+
+    SATISFACTORY - fully seen, and no fault was found
+      Cheminée
+        Note: swept, no soot
+      Cote (not on the required list)
+
+    """
+
+  expect run("Cheminée\nCôte\n", records) == not_clear(expected)
+}
+
 test "invisible characters can't indent a name, or pass for a note" with scenarios {
   records = "Hearth | defective | \u{200b}\nLoft | defective | cracked"
   expect run("Hearth\n\u{feff} \u{200b} Loft", records).stdout.split_text("\n\n").get(3) == """
