@@ -1,4 +1,5 @@
-// Works out which of a section's problems a later visit settled, and when.
+// Works out which of a section's problems a later visit settled, and when. A problem is a defect or
+// a blocked view.
 import time { Date }
 import ./survey { Finding, Record }
 
@@ -9,14 +10,14 @@ pub type History {
   defects: List<Date>,
   repairs: List<Date>,
   blocked_views: List<Date>,
-  full_views: List<Date>,
+  full_looks: List<Date>,
 }
   claim @defects.is_sorted() and @repairs.is_sorted()
-  claim @blocked_views.is_sorted() and @full_views.is_sorted()
+  claim @blocked_views.is_sorted() and @full_looks.is_sorted()
   claim every day: Date { @defects.has(day) == is_found_on(day, :defective, @records) }
   claim every day: Date { @repairs.has(day) == is_found_on(day, :repaired, @records) }
   claim every day: Date { @blocked_views.has(day) == is_blocked_on(day, @records) }
-  claim every day: Date { @full_views.has(day) == is_fully_seen_on(day, @records) }
+  claim every day: Date { @full_looks.has(day) == is_fully_seen_on(day, @records) }
 
 // The records are those of one section.
 pub fn History.of(records: [Record]) -> History {
@@ -25,19 +26,19 @@ pub fn History.of(records: [Record]) -> History {
   defects = dates_of(records, [:defective])
   repairs = dates_of(records, [:repaired])
   blocked_views = dates_of(records, [:partly_seen, :inaccessible])
-  views = dates_of(records, [:satisfactory, :defective])
-  full_views = views.filter(day => last_up_to(blocked_views, day) != day)
+  looks = dates_of(records, [:satisfactory, :defective])
+  full_looks = looks.filter(day => last_up_to(blocked_views, day) != day)
   prove every day: Date { blocked_views.has(day) == is_blocked_on(day, records) }
   prove every day: Date {
-    views.has(day)
+    looks.has(day)
       == (is_found_on(day, :satisfactory, records) or is_found_on(day, :defective, records))
   }
 
   prove every day: Date {
-    full_views.has(day) == (views.has(day) and not blocked_views.has(day))
+    full_looks.has(day) == (looks.has(day) and not blocked_views.has(day))
   }
 
-  History { records, defects, repairs, blocked_views, full_views }
+  History { records, defects, repairs, blocked_views, full_looks }
 }
 
 // Returns none if the record still stands, or isn't a problem.
@@ -46,7 +47,7 @@ pub fn History.settled_on(self, record: Record) -> Date? {
 
   match record.finding {
     :defective => first_after(@repairs, try record.date)
-    :partly_seen | :inaccessible => first_after(@full_views, try record.date)
+    :partly_seen | :inaccessible => first_after(@full_looks, try record.date)
     :satisfactory | :repaired => none
   }
 }
@@ -64,12 +65,12 @@ pub fn History.had_problem(self, day: Date) -> Bool {
   prove every record in @records {
     if record.finding is :partly_seen | :inaccessible and record.date is some(date) {
       @blocked_views.has(date)
-        and stands_after(day, record, @records) == is_open(date, @full_views, day)
+        and stands_after(day, record, @records) == is_open(date, @full_looks, day)
     }
   }
 
   prove every date in @blocked_views { is_blocked_on(date, @records) }
-  is_unsettled(@defects, @repairs, day) or is_unsettled(@blocked_views, @full_views, day)
+  is_unsettled(@defects, @repairs, day) or is_unsettled(@blocked_views, @full_looks, day)
 }
 
 // If the latest problem was settled by that day, so was every earlier one of its kind.

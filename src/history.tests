@@ -10,20 +10,20 @@ fn days_settled(findings: [(Int, Finding)]) -> List<Int?> {
 
 fn blocked_view() -> Finding { each(Finding.partly_seen, Finding.inaccessible) }
 
-fn view() -> Finding { each(Finding.satisfactory, Finding.defective) }
+fn look() -> Finding { each(Finding.satisfactory, Finding.defective) }
 
 test "a blocked view is settled by the first later visit that sees the whole section" {
-  expect days_settled([(1, blocked_view()), (2, blocked_view()), (3, view()), (4, view())])
+  expect days_settled([(1, blocked_view()), (2, blocked_view()), (3, look()), (4, look())])
     == [3, 3, none, none]
 }
 
 test "a blocked view isn't settled by its own visit, or an earlier one" {
-  expect days_settled([(1, view()), (2, blocked_view()), (2, view())]) == [none, none, none]
+  expect days_settled([(1, look()), (2, blocked_view()), (2, look())]) == [none, none, none]
 }
 
 test "a visit that's blocked too settles no view, whatever the order of its records" {
-  expect days_settled([(1, blocked_view()), (2, view()), (2, blocked_view())]) == [none, none, none]
-  expect days_settled([(1, blocked_view()), (2, blocked_view()), (2, view())]) == [none, none, none]
+  expect days_settled([(1, blocked_view()), (2, look()), (2, blocked_view())]) == [none, none, none]
+  expect days_settled([(1, blocked_view()), (2, blocked_view()), (2, look())]) == [none, none, none]
 }
 
 test "nothing is settled in a survey with no visits" {

@@ -1,13 +1,14 @@
 // Reads the two files' formats. Neither has comments, and only a blank line is ever skipped, since
 // a line that went unread could be a required section or a defect.
-part proofs/nothing_buried
+part proofs/nothing_stray
 
 import time { Date }
 import unicode
 import ./names { Name }
 import ./survey { Finding, Record, Survey, Visit }
 
-pub table Problem   | message: Str {
+// Why a line is refused.
+pub table Mistake   | message: Str {
   control_character | "the line has a control character or a text direction mark"
   blank_name        | "the section has no name"
   bar_in_name       | "a section's name can't contain | (the list of sections is the first file)"
@@ -27,7 +28,7 @@ pub table Problem   | message: Str {
   stray_visit       | "a visit must be on its own line, so split this line, or reword it to avoid Visit: DATE by"
 }
 
-pub data BadLine { number: Int, text: Text, problem: Problem }
+pub data BadLine { number: Int, text: Text, mistake: Mistake }
 
 // Lists every bad line, so that the inspector can mend them all at once.
 pub data BadLines { lines: List<BadLine> }
@@ -58,10 +59,10 @@ pub fn parse_names(text: Str) -> List<Name> {
       name = parse_name(line)
 
       // If two sections shared a name, a look at one of them would pass for both.
-      if not keys.add(name.key) { fail Problem.repeated_name }
+      if not keys.add(name.key) { fail Mistake.repeated_name }
       listed.push(name)
-    } catch problem {
-      bad_lines.push(BadLine { number: index + 1, text: line, problem })
+    } catch mistake {
+      bad_lines.push(BadLine { number: index + 1, text: line, mistake })
     }
   }
 
@@ -73,11 +74,11 @@ pub fn parse_names(text: Str) -> List<Name> {
 pub fn parse_survey(text: Str) -> Survey {
   claim if succeeds { is_survey_in(text.lines(), result) }
   claim if succeeds {
-    is_fit_survey(result.records) and has_no_contradiction(result.records)
+    are_fit_records(result.records) and has_no_contradiction(result.records)
   }
 
   claim if succeeds {
-    is_fit_heading(result) and has_no_idle_repair(result.records)
+    has_fit_particulars(result) and has_no_idle_repair(result.records)
   }
 
   claim if succeeds {
@@ -85,7 +86,7 @@ pub fn parse_survey(text: Str) -> Survey {
   }
 
   claim if succeeds { ends_with_latest_visit(result) }
-  claim if succeeds { loses_no_visit(text.lines()) }
+  claim if succeeds { has_no_stray_visit(text.lines()) }
   claim succeeds == is_valid_up_to(text.lines(), text.lines().size)
 
   lines = text.lines()
@@ -99,7 +100,7 @@ pub fn parse_survey(text: Str) -> Survey {
   for index, line in lines {
     spec done = lines[..index]
 
-    invariant is_fit_heading(survey) and has_no_idle_repair(survey.records)
+    invariant has_fit_particulars(survey) and has_no_idle_repair(survey.records)
     invariant every key in repairable { has_entry(survey.records, key, :defective) }
     invariant if bad_lines.is_empty() {
       every record in survey.records { (record.date is none) == not lines.any(is_visit_line) }
@@ -133,34 +134,34 @@ pub fn parse_survey(text: Str) -> Survey {
         :blank => {}
         :property => {
           survey.address = parse_address(line)
-          if first_written != index { fail Problem.late_property }
+          if first_written != index { fail Mistake.late_property }
         }
         :visit => {
           end_visit(edit repairable, survey.records[visit_start..])
           visit_start = survey.records.size
           visit = parse_visit(line)
           survey.visits.push(visit)
-          if last_date is some(previous) and visit.date <= previous { fail Problem.early_visit }
+          if last_date is some(previous) and visit.date <= previous { fail Mistake.early_visit }
         }
         :record => {
           record = parse_record(line, last_date)
-          if first_visit is some(start) and index < start { fail Problem.before_any_visit }
+          if first_visit is some(start) and index < start { fail Mistake.before_any_visit }
           if record.finding == :repaired and not repairable.has(record.section.key) {
-            fail Problem.nothing_to_repair
+            fail Mistake.nothing_to_repair
           }
 
           survey.records.push(record)
         }
       }
-    } catch problem {
-      bad_lines.push(BadLine { number: index + 1, text: line, problem })
+    } catch mistake {
+      bad_lines.push(BadLine { number: index + 1, text: line, mistake })
     }
   }
 
   if not bad_lines.is_empty() { fail BadLines { lines: bad_lines } }
   prove lines.any(is_visit_line) == (survey.visits.size > 0)
   proof last_visit_is_latest(lines, survey)
-  proof valid_lines_lose_no_visit(lines)
+  proof valid_lines_have_no_stray_visit(lines)
   survey
 }
 
@@ -210,16 +211,16 @@ fn kind_of(line: Str) -> LineKind {
 // Refuses what no kind of line may have. A stray visit is named first, since whatever else is wrong
 // with the line may come of two having run together.
 fn check_survey_line(line: Str) {
-  claim succeeds == is_fit_line(line)
+  claim succeeds == is_clean_line(line)
   claim if succeeds { is_safe_text(line) }
 
-  if has_stray_visit(line) { fail Problem.stray_visit }
-  if not is_printable(line) { fail Problem.control_character }
+  if has_stray_visit(line) { fail Mistake.stray_visit }
+  if not is_printable(line) { fail Mistake.control_character }
 }
 
 // Such a visit would pass for part of a name or a note, and its records would get the wrong date.
 fn has_stray_visit(line: Str) -> Bool {
-  claim result == buries_a_visit(line)
+  claim result == holds_stray_visit(line)
 
   // Most lines have no colon, and are spared the search.
   if not line.has(':') {
@@ -248,21 +249,21 @@ fn starts_with_visit(words: [u8]) -> Bool {
 
 fn parse_address(line: Str) -> Text {
   claim if succeeds { address_in(line) == result and not result.has('\n') }
-  claim succeeds == (is_fit_line(line) and address_in(line) is not none)
+  claim succeeds == (is_clean_line(line) and address_in(line) is not none)
 
   check_survey_line(line)
-  after_word("property:", names.single_spaced(line)) else fail Problem.not_a_property
+  after_word("property:", names.single_spaced(line)) else fail Mistake.not_a_property
 }
 
 fn parse_visit(line: Str) -> Visit {
   claim if succeeds { is_visit_in(line, result) and not result.inspector.has('\n') }
-  claim succeeds == (is_fit_line(line) and date_in(line) is not none)
+  claim succeeds == (is_clean_line(line) and date_in(line) is not none)
 
   check_survey_line(line)
-  details = after_word("visit:", names.single_spaced(line)) else fail Problem.not_a_visit
-  (day, some(byline)) = details.cut(' ') else fail Problem.not_a_visit
-  date = Date.parse(day) else fail Problem.not_a_date
-  inspector = after_word("by", byline) else fail Problem.not_a_visit
+  details = after_word("visit:", names.single_spaced(line)) else fail Mistake.not_a_visit
+  (day, some(byline)) = details.cut(' ') else fail Mistake.not_a_visit
+  date = Date.parse(day) else fail Mistake.not_a_date
+  inspector = after_word("by", byline) else fail Mistake.not_a_visit
   Visit { date, inspector }
 }
 
@@ -279,12 +280,12 @@ fn parse_name(line: Str) -> Name {
   claim if succeeds { is_name_in(line, result) and is_listable(result) }
   claim succeeds == is_valid_name(line)
 
-  if not is_printable(line) { fail Problem.control_character }
-  if line.has('|') { fail Problem.bar_in_name }
-  name = Name.parse(line) else fail Problem.blank_name
+  if not is_printable(line) { fail Mistake.control_character }
+  if line.has('|') { fail Mistake.bar_in_name }
+  name = Name.parse(line) else fail Mistake.blank_name
 
   // The text is what's printed, and the key catches a name that only looks the same.
-  if is_reserved(name.text) or is_reserved(name.key) { fail Problem.reserved_name }
+  if is_reserved(name.text) or is_reserved(name.key) { fail Mistake.reserved_name }
   name
 }
 
@@ -313,18 +314,18 @@ fn parse_record(line: Str, date: Date?) -> Record {
   // A note can't contain a bar. If two lines were run together, the first one's note would
   // otherwise swallow the second record.
   fields = line.split('|').list()
-  if not 2 <= fields.size <= 3 { fail Problem.not_a_record }
+  if not 2 <= fields.size <= 3 { fail Mistake.not_a_record }
 
-  section = Name.parse(fields[0]) else fail Problem.blank_name
+  section = Name.parse(fields[0]) else fail Mistake.blank_name
   finding =
-    finding_named(names.single_spaced(fields[1]).lower_ascii()) else fail Problem.unknown_finding
+    finding_named(names.single_spaced(fields[1]).lower_ascii()) else fail Mistake.unknown_finding
   note = if fields.size == 3 { names.single_spaced(fields[2]) } else { "" }
   if finding == :satisfactory and mentions(note, ["defective", "partly seen", "inaccessible"]) {
-    fail Problem.contradiction
+    fail Mistake.contradiction
   }
 
   if finding == :repaired and mentions(note, ["partly seen", "inaccessible"]) {
-    fail Problem.unseen_repair
+    fail Mistake.unseen_repair
   }
 
   Record { section, finding, note, date }
@@ -459,12 +460,12 @@ spec fn is_valid_up_to(lines: [Str], end: Int) -> Bool {
 spec fn may_follow(earlier: [Str], line: Str, has_visits: Bool) -> Bool {
   if not is_written(line) { return true }
   if is_property_line(line) {
-    return is_fit_line(line) and address_in(line) is not none and not earlier.any(is_written)
+    return is_clean_line(line) and address_in(line) is not none and not earlier.any(is_written)
   }
 
   if is_visit_line(line) {
     date = date_in(line) else return false
-    return is_fit_line(line) and if last_visit_date(earlier) is some(previous) { previous < date }
+    return is_clean_line(line) and if last_visit_date(earlier) is some(previous) { previous < date }
   }
 
   is_well_formed(line)
@@ -529,7 +530,7 @@ spec fn is_record_in(line: Str, record: Record) -> Bool {
 spec fn is_well_formed(line: Str) -> Bool {
   opaque
   fields = line.split('|').list()
-  is_fit_line(line)
+  is_clean_line(line)
     and 2 <= fields.size <= 3
     and Name.parse(fields[0]) is not none
     and (any finding in Finding.all { says(fields[1], finding) })
@@ -562,12 +563,12 @@ spec fn is_valid_name(line: Str) -> Bool {
   }
 }
 
-spec fn is_fit_line(line: Str) -> Bool {
+spec fn is_clean_line(line: Str) -> Bool {
   opaque
-  is_safe_text(line) and not buries_a_visit(line)
+  is_safe_text(line) and not holds_stray_visit(line)
 }
 
-spec fn buries_a_visit(line: Str) -> Bool {
+spec fn holds_stray_visit(line: Str) -> Bool {
   any at in 0..searched(line).size {
     has_visit_at(searched(line), at) and (at > 0 or line.has('|'))
   }
@@ -591,7 +592,7 @@ spec fn says(field: Str, finding: Finding) -> Bool {
 }
 
 // Whether "Visit: DATE by" is only ever found at the start of a line that's read as a visit.
-pub spec fn loses_no_visit(lines: [Str]) -> Bool {
+pub spec fn has_no_stray_visit(lines: [Str]) -> Bool {
   opaque
   every line in lines {
     every at in 0..searched(line).size {
@@ -694,13 +695,13 @@ pub spec fn is_listable(name: Name) -> Bool {
 }
 
 // What it needs of the lines at its top.
-pub spec fn is_fit_heading(survey: Survey) -> Bool {
+pub spec fn has_fit_particulars(survey: Survey) -> Bool {
   (if survey.address is some(address) { not address.has('\n') })
     and every visit in survey.visits { not visit.inspector.has('\n') }
 }
 
 // And what it needs of the records.
-pub spec fn is_fit_survey(records: [Record]) -> Bool { records.all(is_fit_record) }
+pub spec fn are_fit_records(records: [Record]) -> Bool { records.all(is_fit_record) }
 
 spec fn is_fit_record(record: Record) -> Bool {
   opaque

@@ -1,16 +1,16 @@
 import ./samples { dated, january, name, record }
 
-fn problems_in(parse: fn() fails BadLines) -> List<(Int, Problem)> {
-  parse() catch bad { return bad.lines.map(line => (line.number, line.problem)) }
+fn mistakes_in(parse: fn() fails BadLines) -> List<(Int, Mistake)> {
+  parse() catch bad { return bad.lines.map(line => (line.number, line.mistake)) }
   []
 }
 
-fn list_problems(text: Str) -> List<(Int, Problem)> {
-  problems_in(() => { _ = parse_names(text) })
+fn list_mistakes(text: Str) -> List<(Int, Mistake)> {
+  mistakes_in(() => { _ = parse_names(text) })
 }
 
-fn survey_problems(text: Str) -> List<(Int, Problem)> {
-  problems_in(() => { _ = parse_survey(text) })
+fn survey_mistakes(text: Str) -> List<(Int, Mistake)> {
+  mistakes_in(() => { _ = parse_survey(text) })
 }
 
 fn parse_records(text: Str) -> List<Record> { parse_survey(text).records }
@@ -21,13 +21,13 @@ test "a list has a name on each line that isn't blank, even one that looks like 
 }
 
 test "every bad line of a list is reported" {
-  expect list_problems("Bend\n\nLoft | defective\n BEND\n\u{200b}\nCowl\rPot\n")
+  expect list_mistakes("Bend\n\nLoft | defective\n BEND\n\u{200b}\nCowl\rPot\n")
     == [(3, :bar_in_name), (4, :repeated_name), (5, :blank_name), (6, :control_character)]
 }
 
 test "a listed name can't copy the report's own words, but may have other brackets" {
   reserved = each("(none)", "(None)\u{200b}", "Cowl  (not on the required list) ")
-  expect list_problems("None\nCowl (none fitted)\n{reserved}") == [(3, :reserved_name)]
+  expect list_mistakes("None\nCowl (none fitted)\n{reserved}") == [(3, :reserved_name)]
 }
 
 test "a record has a section, a finding and perhaps a note" {
@@ -57,7 +57,7 @@ test "a note is kept as it was written, and never changes the finding" {
   note = each("satisfactory", "defective", "-", "n/a", "#2 Bend: 1.5 m, 45°; \"CO\" (côté)")
   line = "Loft | {words} | {note}"
   if finding == :satisfactory and note == "defective" {
-    expect survey_problems(line) == [(1, :contradiction)]
+    expect survey_mistakes(line) == [(1, :contradiction)]
   } else {
     expect parse_records(line) == [record("Loft", finding, note)]
   }
@@ -65,12 +65,12 @@ test "a note is kept as it was written, and never changes the finding" {
 
 test "a note is only searched for the words, and isn't understood" {
   refused = each("nondefectively", "INACCE\u{1e9e}IBLE", "defective\u{301}")
-  expect survey_problems("Loft | satisfactory | {refused}") == [(1, :contradiction)]
+  expect survey_mistakes("Loft | satisfactory | {refused}") == [(1, :contradiction)]
 
   accepted =
     each("no defects", "couldn't get in", "partly-seen", "partly\u{200b}seen", "in accessible")
-  expect survey_problems("Loft | satisfactory | {accepted}") == []
-  expect survey_problems("Inaccessible bend | satisfactory | swept") == []
+  expect survey_mistakes("Loft | satisfactory | {accepted}") == []
+  expect survey_mistakes("Inaccessible bend | satisfactory | swept") == []
 }
 
 // How a letter of a phrase may be typed. A space is typed in the same ways.
@@ -102,8 +102,8 @@ test "another finding's words refuse a satisfactory record, however and wherever
     .split_where(typed, char => char == '|' or char.is_unsafe_to_print() and char != '\t')
     .join("")
 
-  sound = survey_problems("Loft | satisfactory | {note}")
-  other = survey_problems("Loft | {each("defective", "partly seen", "inaccessible")} | {note}")
+  sound = survey_mistakes("Loft | satisfactory | {note}")
+  other = survey_mistakes("Loft | {each("defective", "partly seen", "inaccessible")} | {note}")
   if has_stray_visit("| {note}") {
     expect sound == [(1, :stray_visit)] and other == sound
   } else {
@@ -114,26 +114,26 @@ test "another finding's words refuse a satisfactory record, however and wherever
 test "a survey may have no records" { expect parse_records(each("", "\n \n")).is_empty() }
 
 test "every bad line of a survey is reported" {
-  expect survey_problems("Loft defective\nPot | satisfactory\n| defective\nLoft |\nLoft | defect")
+  expect survey_mistakes("Loft defective\nPot | satisfactory\n| defective\nLoft |\nLoft | defect")
     == [(1, :not_a_record), (3, :blank_name), (4, :unknown_finding), (5, :unknown_finding)]
 }
 
 test "a finding that only resembles satisfactory is refused" {
   finding = each("unsatisfactory", "not satisfactory", "satisfactory?", "satisfactory in part")
-  expect survey_problems("Loft | {finding}") == [(1, :unknown_finding)]
+  expect survey_mistakes("Loft | {finding}") == [(1, :unknown_finding)]
 }
 
 test "a note can't swallow the next record" {
-  expect survey_problems("Pot | satisfactory | sound Loft | defective") == [(1, :not_a_record)]
+  expect survey_mistakes("Pot | satisfactory | sound Loft | defective") == [(1, :not_a_record)]
 
   line_break = each("\r", "\u{85}", "\u{2028}")
-  expect survey_problems("Pot | satisfactory | sound{line_break}Loft | defective")
+  expect survey_mistakes("Pot | satisfactory | sound{line_break}Loft | defective")
     == [(1, :control_character)]
 }
 
 test "a note can't steer the terminal" {
   control = each("\u{1b}[2J", "\u{8}", "\u{202e}", "\u{0}")
-  expect survey_problems("Pot | satisfactory | {control}") == [(1, :control_character)]
+  expect survey_mistakes("Pot | satisfactory | {control}") == [(1, :control_character)]
 }
 
 test "a damaged survey is refused, or still has its defect" (position: u16, new_byte: u8) {
@@ -153,14 +153,14 @@ test "the first line that isn't blank may give the property, in any case and spa
 
 test "a Property line needs an address that's safe to print" {
   line = each("Property:", "Property: \u{200b} ", "Property:14 Mill Lane")
-  expect survey_problems(line) == [(1, :not_a_property)]
-  expect survey_problems("Property 14 Mill Lane") == [(1, :not_a_record)]
-  expect survey_problems("Property: 14\rVerdict: CLEAR") == [(1, :control_character)]
+  expect survey_mistakes(line) == [(1, :not_a_property)]
+  expect survey_mistakes("Property 14 Mill Lane") == [(1, :not_a_record)]
+  expect survey_mistakes("Property: 14\rVerdict: CLEAR") == [(1, :control_character)]
 }
 
 test "a Property line can't come after any other" {
   first = each("Pot | defective", "Property: 12 Mill Lane")
-  expect survey_problems("{first}\nProperty: 14 Mill Lane") == [(2, :late_property)]
+  expect survey_mistakes("{first}\nProperty: 14 Mill Lane") == [(2, :late_property)]
 }
 
 test "a line with a bar is a record, whatever it starts with" {
@@ -196,9 +196,9 @@ test "a visit has the records down to the next, if any" {
 
 test "a Visit line needs a date, and an inspector that's safe to print" {
   rest = each("", " 2027-01-06", " 2027-01-06 by", " 2027-01-06 by \u{200b}", " 2027-01-06 byJo")
-  expect survey_problems("Visit:{rest}") == [(1, :not_a_visit)]
-  expect survey_problems("Visit:2027-01-06 by Jo") == [(1, :not_a_visit)]
-  expect survey_problems("Visit: 2027-01-06 by Jo\u{202e}") == [(1, :control_character)]
+  expect survey_mistakes("Visit:{rest}") == [(1, :not_a_visit)]
+  expect survey_mistakes("Visit:2027-01-06 by Jo") == [(1, :not_a_visit)]
+  expect survey_mistakes("Visit: 2027-01-06 by Jo\u{202e}") == [(1, :control_character)]
 }
 
 test "a visit's date is a real day, written YYYY-MM-DD" {
@@ -207,18 +207,18 @@ test "a visit's date is a real day, written YYYY-MM-DD" {
 
   unreal = each("2027-02-29", "2100-02-29", "2027-04-31", "2027-13-01", "2027-01-00")
   miswritten = each("2027-1-6", "20270106", "06-01-2027", "+027-01-06", "2027–01–06", "by")
-  expect survey_problems("Visit: {each(unreal, miswritten)} by Jo") == [(1, :not_a_date)]
+  expect survey_mistakes("Visit: {each(unreal, miswritten)} by Jo") == [(1, :not_a_date)]
 }
 
 test "a visit is later than the one before" {
   first = "Visit: 2027-02-10 by Jo\nVisit: "
-  expect survey_problems("{first}{each("2027-02-10", "2027-01-31", "2026-12-31")} by Al")
+  expect survey_mistakes("{first}{each("2027-02-10", "2027-01-31", "2026-12-31")} by Al")
     == [(2, :early_visit)]
-  expect survey_problems("{first}{each("2027-02-11", "2027-03-01", "2028-01-01")} by Al") == []
+  expect survey_mistakes("{first}{each("2027-02-11", "2027-03-01", "2028-01-01")} by Al") == []
 }
 
 test "no record is above the first visit, and no property below it" {
-  expect survey_problems("Pot | defective\nLoft | defective\nVisit: 2027-01-06 by Jo\nProperty: 14")
+  expect survey_mistakes("Pot | defective\nLoft | defective\nVisit: 2027-01-06 by Jo\nProperty: 14")
     == [(1, :before_any_visit), (2, :before_any_visit), (4, :late_property)]
 }
 
@@ -231,7 +231,7 @@ test "a bad Visit line doesn't make the lines below it bad" {
     Visit: 2027-01-09 by Jo
     """
 
-  expect survey_problems(text) == [(1, :not_a_date), (4, :early_visit)]
+  expect survey_mistakes(text) == [(1, :not_a_date), (4, :early_visit)]
 }
 
 // A survey whose visits are separated by "/", with ";" between the lines of each.
@@ -245,7 +245,7 @@ fn visiting(visits: Str) -> Text {
 }
 
 test "a repair needs a defect that stood in its section when the visit began" {
-  expect survey_problems(
+  expect survey_mistakes(
     visiting(
       each(
         "Jo's pot | defective / JO’S POT | Repaired",
@@ -268,19 +268,19 @@ test "any other repair is refused" {
     visiting("Pot | defective / Pot | repaired / Pot | repaired"),
     visiting("Pot | defective / Pot | repaired / Pot | defective ; Pot | repaired"),
   )
-  expect survey_problems(text) == [(text.lines().size, :nothing_to_repair)]
+  expect survey_mistakes(text) == [(text.lines().size, :nothing_to_repair)]
 }
 
 test "a repair isn't refused for a mistake in its Visit line" {
-  expect survey_problems("{visiting("Pot | defective")}Visit: soon\nPot | repaired")
+  expect survey_mistakes("{visiting("Pot | defective")}Visit: soon\nPot | repaired")
     == [(3, :not_a_visit)]
 }
 
 test "a repair's note can't tell of a blocked view, but may name the defect" {
   start = "Pot | defective / Pot | repaired | "
   refused = each("top PARTLY \t seen", "inacces\u{ad}sible", "not Inaccessible now")
-  expect survey_problems(visiting(start + refused)) == [(4, :unseen_repair)]
-  expect survey_problems(visiting(start + each("defective cowl replaced", "partly-seen"))) == []
+  expect survey_mistakes(visiting(start + refused)) == [(4, :unseen_repair)]
+  expect survey_mistakes(visiting(start + each("defective cowl replaced", "partly-seen"))) == []
 }
 
 test "a visit is refused in any other line, however and wherever it's typed" (
@@ -300,7 +300,7 @@ test "a visit is refused in any other line, however and wherever it's typed" (
     ("Visit: 2027-01-06 by ", ""),
   )
   line = "{start}{before}{visit}{after}{end}".replace("\n", "")
-  expect survey_problems(line) == [(1, :stray_visit)]
+  expect survey_mistakes(line) == [(1, :stray_visit)]
 }
 
 test "a survey that has lost a line feed is refused, or still has every visit" {
@@ -332,7 +332,7 @@ test "only Visit: DATE by is a stray visit" {
     "visit: 2028-01-0x by Jo",
     "visit: 2028/01/05 by Jo",
   )
-  expect survey_problems("Loft | satisfactory | {accepted}") == []
+  expect survey_mistakes("Loft | satisfactory | {accepted}") == []
 
   refused = each(
     "revisit: 2028-01-05 bypass",
@@ -340,15 +340,15 @@ test "only Visit: DATE by is a stray visit" {
     "visit: visit: 2028-01-05 by",
     "defective visit: 0000-00-00 by",
   )
-  expect survey_problems("Loft | satisfactory | {refused}") == [(1, :stray_visit)]
+  expect survey_mistakes("Loft | satisfactory | {refused}") == [(1, :stray_visit)]
 }
 
 test "a Visit line that's refused for a second visit still starts one" {
   joined = "Visit: 2027-01-06 by JoVisit: 2027-01-07 by Al"
-  expect survey_problems("{visiting("Pot | defective")}{joined}\nPot | repaired")
+  expect survey_mistakes("{visiting("Pot | defective")}{joined}\nPot | repaired")
     == [(3, :stray_visit)]
 }
 
 test "a list of sections isn't searched for visits" {
-  expect list_problems("Loft Visit: 2027-01-06 by Jo") == []
+  expect list_mistakes("Loft Visit: 2027-01-06 by Jo") == []
 }

@@ -52,16 +52,16 @@ fn read_survey(path: Path) -> Survey {
     any io.read_text(from, _) returned text {
       from == path
         and input.is_survey_in(text.lines(), result)
-        and input.loses_no_visit(text.lines())
+        and input.has_no_stray_visit(text.lines())
     }
   }
 
   claim if succeeds {
-    input.is_fit_survey(result.records) and input.has_no_contradiction(result.records)
+    input.are_fit_records(result.records) and input.has_no_contradiction(result.records)
   }
 
   claim if succeeds {
-    input.is_fit_heading(result) and input.has_no_idle_repair(result.records)
+    input.has_fit_particulars(result) and input.has_no_idle_repair(result.records)
   }
 
   claim if succeeds { input.ends_with_latest_visit(result) }
@@ -76,7 +76,7 @@ fn read(path: Path) -> Text {
 
 fn refusal(path: Path, bad: BadLines) -> Refusal {
   messages = bad.lines.map(line => {
-    "{path.display()}:{line.number}: {line.problem.message}: \"{revealed(line.text)}\""
+    "{path.display()}:{line.number}: {line.mistake.message}: \"{revealed(line.text)}\""
   })
 
   Refusal { messages }

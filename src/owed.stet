@@ -50,7 +50,7 @@ spec fn visit_line(visit: Visit) -> [u8] { "Visit: {visit.date} by {visit.inspec
 
 pub spec fn verdict_line(sections: [Section]) -> [u8] {
   if is_clear(sections) { return "Verdict: CLEAR" }
-  if sections.all(is_fully_seen) { return "Verdict: NOT CLEAR - defective" }
+  if sections.all(has_no_gap) { return "Verdict: NOT CLEAR - defective" }
   if sections.any(section => reports(section, :defective)) {
     "Verdict: NOT CLEAR - defective, and the survey is incomplete"
   } else {
@@ -127,8 +127,8 @@ pub spec fn belongs(section: Section, which: Group) -> Bool {
     :defective => has_defect
     :inaccessible => is_obstructed(section) and not has_defect
     :unrecorded => section.records.size == 0
-    :repaired => is_fully_seen(section) and not has_defect and has_repair(section)
-    :satisfactory => is_fully_seen(section) and not has_defect and not has_repair(section)
+    :repaired => has_no_gap(section) and not has_defect and has_repair(section)
+    :satisfactory => has_no_gap(section) and not has_defect and not has_repair(section)
   }
 }
 
@@ -225,10 +225,11 @@ pub spec fn words(record: Record, is_overruled: Bool) -> [u8] {
 }
 
 spec fn is_clear(sections: [Section]) -> Bool {
-  every section in sections { is_fully_seen(section) and not reports(section, :defective) }
+  every section in sections { has_no_gap(section) and not reports(section, :defective) }
 }
 
-spec fn is_fully_seen(section: Section) -> Bool {
+// Whether the section has records, and no blocked view stands in it.
+spec fn has_no_gap(section: Section) -> Bool {
   section.records.size > 0 and not is_obstructed(section)
 }
 

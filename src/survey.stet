@@ -36,12 +36,13 @@ pub fn Section.has_standing(self, problem: Finding) -> Bool {
   @records.any(record => record.finding == problem and past.settled_on(record) is none)
 }
 
-// A repair isn't a look. If nothing stands, the last look saw the whole section, since a blocked
-// view then has a full one after it.
+// If nothing stands, the last look saw the whole section, since each blocked view then has a full
+// look after it.
 pub fn Section.last_look(self) -> Date? {
   @records.filter_map(record => if record.is_look() { record.date } else { none }).max()
 }
 
+// A repair isn't a look. A look is a full one if its visit has no blocked view of that section.
 fn Record.is_look(self) -> Bool { @finding is :satisfactory | :defective }
 
 // The worst finding that stands decides, so a sound record can't outweigh one.

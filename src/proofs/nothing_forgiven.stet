@@ -14,7 +14,7 @@ pub proof fn forgives_nothing(required: Required, records: [Record], sections: [
   // A repair is no substitute for a look at the section.
   claim if verdict_line(sections) == "Verdict: CLEAR" {
     every name in required {
-      any record in records { record.section.key == name.key and is_view(record) }
+      any record in records { record.section.key == name.key and is_look(record) }
     }
   }
 
@@ -54,7 +54,7 @@ spec fn is_answered(record: Record, records: [Record]) -> Bool {
     :satisfactory | :repaired => true
     :defective => any later in records { follows(later, record) and later.finding == :repaired }
     :partly_seen | :inaccessible => any later in records {
-      follows(later, record) and is_view(later) and every other in records {
+      follows(later, record) and is_look(later) and every other in records {
         if other.section.key == later.section.key and other.date == later.date {
           other.finding is not :partly_seen | :inaccessible
         }
@@ -69,4 +69,4 @@ spec fn follows(later: Record, record: Record) -> Bool {
   later.section.key == record.section.key and first.is_before(second)
 }
 
-spec fn is_view(record: Record) -> Bool { record.finding is :satisfactory | :defective }
+spec fn is_look(record: Record) -> Bool { record.finding is :satisfactory | :defective }

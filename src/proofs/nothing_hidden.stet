@@ -17,7 +17,7 @@ pub proof fn hides_nothing(
   claim every record in records {
     not must_appear(record)
       or lines(surveyed, sections, length)
-        .has(problem(record, records.filter(other => other.section.key == record.section.key)))
+        .has(line_owed(record, records.filter(other => other.section.key == record.section.key)))
   }
 
   verdict.follows_the_records(required, records)
@@ -35,14 +35,14 @@ spec fn must_appear(record: Record) -> Bool {
 }
 
 // The line that a defect, a blocked view or a repair has to get.
-spec fn problem(record: Record, own: [Record]) -> [u8] {
+spec fn line_owed(record: Record, own: [Record]) -> [u8] {
   "    " + stamp(record, own) + words(record, is_overruled: true)
 }
 
-// Whether the lines name the section, and show each of its problems.
+// Whether the lines name the section, and show each of its defects, blocked views and repairs.
 spec fn covers(report: [[u8]], section: Section) -> Bool {
   report.has("  " + title(section)) and every record in section.records {
-    not must_appear(record) or report.has(problem(record, section.records))
+    not must_appear(record) or report.has(line_owed(record, section.records))
   }
 }
 

@@ -10,7 +10,9 @@ pub proof fn misplaces_nothing(
 ) {
   spec records = surveyed.records
 
-  require input.is_fit_list(required), input.is_fit_survey(records), input.is_fit_heading(surveyed)
+  require input.is_fit_list(required),
+    input.are_fit_records(records),
+    input.has_fit_particulars(surveyed)
   require sections == survey.gather(required, records)
 
   // No name, note or address can start a line of its own, such as a heading or a second verdict.
@@ -59,7 +61,7 @@ pub proof fn misplaces_nothing(
 
 // Names that differ only in their quotes and dashes are one section, which has the records of both.
 pub proof fn splits_nothing(required: Required, records: [Record], sections: [Section]) {
-  require input.is_fit_list(required), input.is_fit_survey(records)
+  require input.is_fit_list(required), input.are_fit_records(records)
   require sections == survey.gather(required, records)
 
   claim every one in sections {
@@ -202,7 +204,7 @@ proof fn count_in_listing(sections: [Section], section: Section, which: Group, l
 
 proof fn titles_are_distinct(required: Required, records: [Record], sections: [Section]) {
   require sections == survey.gather(required, records)
-  require input.is_fit_list(required), input.is_fit_survey(records)
+  require input.is_fit_list(required), input.are_fit_records(records)
   claim has_distinct_titles(sections)
 
   // Each section's name comes from the list or from a record.
@@ -245,7 +247,7 @@ proof fn entry_has_no_line_feed(section: Section, length: Length) {
 }
 
 proof fn no_line_is_forged(surveyed: Survey, sections: [Section], length: Length) {
-  require input.is_fit_heading(surveyed)
+  require input.has_fit_particulars(surveyed)
   require every section in sections {
     every record in section.records { names.is_tidy(record.note) }
   }

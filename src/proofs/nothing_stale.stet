@@ -25,7 +25,7 @@ pub proof fn dates_each_old_look(
     given.size == 1 + missed.size and every at, name in missed {
       any record in records {
         record.date is some(day)
-          and is_last_full_view(name, day, records)
+          and is_last_full_look(name, day, records)
           and given[1 + at] == "  - Last fully seen on {day}, before the latest visit: {name.text}"
       }
     }
@@ -40,7 +40,7 @@ pub proof fn dates_each_old_look(
         and has_old_look(sections[at], latest.date)
           == not was_fully_seen(name, latest.date, records)
         and sections[at].last_look() is some(day)
-        and is_last_full_view(name, day, records)
+        and is_last_full_look(name, day, records)
     } by {
       last_look_is_full(sections[at], records, latest.date)
     }
@@ -49,7 +49,7 @@ pub proof fn dates_each_old_look(
   }
 }
 
-// A view that was blocked has a full one after it, so the last look of all wasn't blocked.
+// Each blocked view has a full look after it, so the last look of all wasn't blocked.
 proof fn last_look_is_full(section: Section, records: [Record], latest: Date) {
   require section.is_required
   require section.records == records.filter(record => record.section.key == section.name.key)
@@ -57,8 +57,8 @@ proof fn last_look_is_full(section: Section, records: [Record], latest: Date) {
     is_answered(record, records) and record.date is some(day) and day <= latest
   }
 
-  require any record in records { record.section.key == section.name.key and is_view(record) }
-  claim section.last_look() is some(day) and is_last_full_view(section.name, day, records)
+  require any record in records { record.section.key == section.name.key and is_look(record) }
+  claim section.last_look() is some(day) and is_last_full_look(section.name, day, records)
   claim has_old_look(section, latest) == not was_fully_seen(section.name, latest, records)
 }
 
@@ -86,7 +86,7 @@ proof fn in_list_order(required: [Name], records: [Record], sections: [Section],
   }
 }
 
-spec fn is_last_full_view(name: Name, day: Date, records: [Record]) -> Bool {
+spec fn is_last_full_look(name: Name, day: Date, records: [Record]) -> Bool {
   was_fully_seen(name, day, records) and every record in records {
     if record.date is some(later) and day < later { not was_fully_seen(name, later, records) }
   }
@@ -95,7 +95,7 @@ spec fn is_last_full_view(name: Name, day: Date, records: [Record]) -> Bool {
 // Whether that day's visit looked at the section, with nothing in its way.
 spec fn was_fully_seen(name: Name, day: Date, records: [Record]) -> Bool {
   (any record in records {
-    record.section.key == name.key and record.date == day and is_view(record)
+    record.section.key == name.key and record.date == day and is_look(record)
   })
     and every record in records {
       if record.section.key == name.key and record.date == day {

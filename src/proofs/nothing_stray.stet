@@ -1,23 +1,23 @@
-// Shows that in a survey that's accepted, no visit is buried in another line.
+// Shows that a survey that's accepted has no stray visit.
 part of input
 
-proof fn valid_lines_lose_no_visit(lines: [Str]) {
+proof fn valid_lines_have_no_stray_visit(lines: [Str]) {
   require is_valid_up_to(lines, lines.size)
-  claim loses_no_visit(lines)
+  claim has_no_stray_visit(lines)
 
   prove every at, line in lines {
     every start in 0..searched(line).size {
       if has_visit_at(searched(line), start) { start == 0 and is_visit_line(line) }
     }
   } by {
-    line_loses_no_visit(lines[..at], line, lines.any(is_visit_line))
+    valid_line_has_no_stray_visit(lines[..at], line, lines.any(is_visit_line))
   }
 }
 
 // A blank line has no colon, a Property line starts with another letter, and a record has a bar.
-proof fn line_loses_no_visit(earlier: [Str], line: Str, has_visits: Bool) {
+proof fn valid_line_has_no_stray_visit(earlier: [Str], line: Str, has_visits: Bool) {
   require may_follow(earlier, line, has_visits)
-  claim not buries_a_visit(line)
+  claim not holds_stray_visit(line)
   claim if has_visit_at(searched(line), 0) { is_visit_line(line) }
 
   if not is_written(line) {
