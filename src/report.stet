@@ -41,7 +41,7 @@ fn reasons(surveyed: Survey, sections: [Section], overall: Verdict) -> List<Text
   proved require overall == verdict.decide(sections)
   claim result == owed.reasons(surveyed, sections)
 
-  if overall == :clear { clear_reasons(surveyed, sections) } else { concern_lines(sections) }
+  if overall == :clear { clear_reasons(surveyed, sections) } else { not_clear_reasons(sections) }
 }
 
 fn clear_reasons(surveyed: Survey, sections: [Section]) -> List<Text> {
@@ -54,12 +54,12 @@ fn clear_reasons(surveyed: Survey, sections: [Section]) -> List<Text> {
     ["  - Every required section was fully seen, and no defect was recorded."]
   }
 
-  if surveyed.visits.last() is some(latest) { lines += old_look_lines(sections, latest.date) }
+  if surveyed.visits.last() is some(latest) { lines += old_look_reasons(sections, latest.date) }
   lines
 }
 
 // An old look still clears a section, so the homeowner is told how old it is.
-fn old_look_lines(sections: [Section], latest: Date) -> List<Text> {
+fn old_look_reasons(sections: [Section], latest: Date) -> List<Text> {
   claim result == owed.old_looks(sections, latest)
 
   var lines = List<Text>()
@@ -81,13 +81,13 @@ table verdict_words(overall: Verdict) -> Str {
   :defective_and_incomplete => "NOT CLEAR - defective, and the survey is incomplete"
 }
 
-fn concern_lines(sections: [Section]) -> List<Text> {
+fn not_clear_reasons(sections: [Section]) -> List<Text> {
   claim result == owed.why_not_clear(sections)
 
-  Concern.all.flat_map(concern => reason_lines(sections, concern))
+  Concern.all.flat_map(concern => reasons_for_concern(sections, concern))
 }
 
-fn reason_lines(sections: [Section], concern: Concern) -> List<Text> {
+fn reasons_for_concern(sections: [Section], concern: Concern) -> List<Text> {
   sections
     .filter(section => verdict.raises(section, concern))
     .map(section => "  - {concern_words(concern)}: {title(section)}")
@@ -139,28 +139,49 @@ fn dated_lines(section: Section, length: Length) -> List<Text> {
 
   past = History.of(section.records)
   has_problem = section.group() is :defective | :inaccessible
-  since = if length == :short { last_visit(section) } else { none }
+  last = last_visit(section)
   var lines = List<Text>()
   for at, record in section.records {
     spec kept = section.records[..at].filter(done => owed.is_shown(done, section, length))
 
     invariant lines == kept.map(done => owed.dated_line(done, section))
 
-    prove is_left_out(record, since) == not owed.is_shown(record, section, length)
-    if is_left_out(record, since) { continue }
-    is_overruled = has_problem or record.date is some(day) and past.had_problem(day)
-    lines.push(record_line(stamp(record, past.settled_on(record)), record, is_overruled))
+    prove is_superseded(record, last) == not owed.is_shown(record, section, :short)
+    if length == :short and is_superseded(record, last) { continue }
+    when = stamp(record, past.settled_on(record))
+    is_overruled = record.finding == :satisfactory
+      and (has_problem or record.date is some(day) and past.had_problem(day))
+    lines.push(if is_overruled { overruled_line(when, record) } else { record_line(when, record) })
   }
 
   lines
 }
 
-fn last_visit(section: Section) -> Date? { section.records.filter_map(record => record.date).max() }
+// This runs for each dated section of either report, so it doesn't build a list of the dates.
+fn last_visit(section: Section) -> Date? {
+  claim if result is some(last) {
+    any record in section.records { record.date == last }
+  }
 
-// A defect, a blocked view or a repair is never left out, however old it is.
-fn is_left_out(record: Record, since: Date?) -> Bool {
-  (some(date), some(first_shown)) = (record.date, since) else return false
-  date < first_shown and record.finding == :satisfactory
+  claim every record in section.records {
+    if record.date is some(day) { result is some(last) and day <= last }
+  }
+
+  var latest: Date? = none
+  for record in section.records {
+    day = record.date else continue
+    if latest is some(known) and day <= known { continue }
+    latest = day
+  }
+
+  latest
+}
+
+// Whether a short report leaves the record out, given the date of its section's last visit. A
+// defect, a blocked view or a repair is never left out, however old it is.
+fn is_superseded(record: Record, last: Date?) -> Bool {
+  (some(day), some(last_day)) = (record.date, last) else return false
+  day < last_day and record.finding == :satisfactory
 }
 
 fn closing(sections: [Section]) -> List<Text> {
@@ -177,8 +198,8 @@ fn closing(sections: [Section]) -> List<Text> {
 fn left_out_count(section: Section) -> Int {
   claim result == section.records.size - owed.shown(section, :short).size
 
-  since = last_visit(section)
-  section.records.count(record => is_left_out(record, since))
+  last = last_visit(section)
+  section.records.count(record => is_superseded(record, last))
 }
 
 fn stamp(record: Record, settled_on: Date?) -> Text {
@@ -200,16 +221,20 @@ fn undated_lines(section: Section) -> List<Text> {
       .map(record => "    Note: {record.note}")
   }
 
-  problems.map(record => record_line("", record, is_overruled: true))
-    + sound.map(record => record_line("", record, is_overruled: true))
+  problems.map(record => record_line("", record)) + sound.map(record => overruled_line("", record))
 }
 
-fn record_line(when: Str, record: Record, is_overruled: Bool) -> Text {
-  claim result == "    " + when.bytes + owed.words(record, is_overruled)
+fn overruled_line(when: Str, record: Record) -> Text {
+  proved require record.finding == :satisfactory
+  claim result == "    " + when.bytes + owed.words(record, is_overruled: true)
+
+  "    {when}A record that reported no problem is overruled.{labeled("Its note", record.note)}"
+}
+
+fn record_line(when: Str, record: Record) -> Text {
+  claim result == "    " + when.bytes + owed.words(record, is_overruled: false)
 
   match record.finding {
-    :satisfactory if is_overruled =>
-      "    {when}A record that reported no problem is overruled.{labeled("Its note", record.note)}"
     :satisfactory => "    {when}Fully seen, and no fault was found.{labeled("Note", record.note)}"
     :defective if record.note.is_empty() => "    {when}Defect: no details were noted"
     :defective => "    {when}Defect: {record.note}"
