@@ -174,21 +174,21 @@ pub spec fn undated_lines(section: Section) -> [[u8]] {
   problems = section.records.filter(record => record.finding != :satisfactory)
   sound = section.records.filter(record => record.finding == :satisfactory)
   if problems.size > 0 {
-    problems.map(undated_line) + sound.map(undated_line)
+    problems.map(record => "    " + words(record))
+      + sound.map(record => "    " + overruled_words(record))
   } else {
     sound.filter(record => record.note.size > 0).map(record => "    Note: " + record.note.bytes)
   }
 }
 
-spec fn undated_line(record: Record) -> [u8] { "    " + words(record, is_overruled: true) }
-
 pub spec fn dated_line(record: Record, section: Section) -> [u8] {
-  is_overruled = any other in section.records {
+  is_overruled = record.finding == :satisfactory and any other in section.records {
     history.stands(other, section.records)
       or record.date is some(day) and history.stands_after(day, other, section.records)
   }
 
-  "    " + stamp(record, section.records) + words(record, is_overruled)
+  said = if is_overruled { overruled_words(record) } else { words(record) }
+  "    " + stamp(record, section.records) + said
 }
 
 spec fn stamp(record: Record, own: [Record]) -> [u8] {
@@ -205,12 +205,9 @@ pub spec fn title(section: Section) -> [u8] {
 }
 
 // What the report has to say of a record, with the inspector's note in it word for word.
-pub spec fn words(record: Record, is_overruled: Bool) -> [u8] {
+pub spec fn words(record: Record) -> [u8] {
   is_noted = record.note.size > 0
   match record.finding {
-    :satisfactory if is_overruled and is_noted =>
-      "A record that reported no problem is overruled. Its note: {record.note}"
-    :satisfactory if is_overruled => "A record that reported no problem is overruled."
     :satisfactory if is_noted => "Fully seen, and no fault was found. Note: {record.note}"
     :satisfactory => "Fully seen, and no fault was found."
     :defective if is_noted => "Defect: {record.note}"
@@ -221,6 +218,15 @@ pub spec fn words(record: Record, is_overruled: Bool) -> [u8] {
     :inaccessible => "Could not be seen. What blocked the view was not noted."
     :repaired if is_noted => "Repaired: {record.note}"
     :repaired => "Repaired: no details were noted"
+  }
+}
+
+// What the report has to say of a satisfactory record that a problem overrules.
+pub spec fn overruled_words(record: Record) -> [u8] {
+  if record.note.size > 0 {
+    "A record that reported no problem is overruled. Its note: {record.note}"
+  } else {
+    "A record that reported no problem is overruled."
   }
 }
 

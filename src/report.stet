@@ -226,13 +226,13 @@ fn undated_lines(section: Section) -> List<Text> {
 
 fn overruled_line(when: Str, record: Record) -> Text {
   proved require record.finding == :satisfactory
-  claim result == "    " + when.bytes + owed.words(record, is_overruled: true)
+  claim result == "    " + when.bytes + owed.overruled_words(record)
 
   "    {when}A record that reported no problem is overruled.{labeled("Its note", record.note)}"
 }
 
 fn record_line(when: Str, record: Record) -> Text {
-  claim result == "    " + when.bytes + owed.words(record, is_overruled: false)
+  claim result == "    " + when.bytes + owed.words(record)
 
   match record.finding {
     :satisfactory => "    {when}Fully seen, and no fault was found.{labeled("Note", record.note)}"

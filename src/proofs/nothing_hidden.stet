@@ -36,7 +36,7 @@ spec fn must_appear(record: Record) -> Bool {
 
 // The line that a defect, a blocked view or a repair has to get.
 spec fn line_owed(record: Record, own: [Record]) -> [u8] {
-  "    " + stamp(record, own) + words(record, is_overruled: true)
+  "    " + stamp(record, own) + words(record)
 }
 
 // Whether the lines name the section, and show each of its defects, blocked views and repairs.
