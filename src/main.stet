@@ -133,7 +133,10 @@ fn main() -> u8 {
   sections = survey.gather(required, surveyed.records)
   length: Length = if options.short { :short } else { :full }
 
-  // No claim here needs these lemmas. Using them proves that they apply to every report.
+  // No claim here needs these four lemmas. Each requires something that only the readers guarantee,
+  // such as `is_fit_list`, so citing it proves that it applies to every report. Owed's other public
+  // lemmas ask nothing of the readers, and needn't be cited: `hides_nothing` holds for whatever
+  // `gather` returns, and the rest for any sections, or in the case that their `require` describes.
   proof owed.forgives_nothing(required, surveyed.records, sections)  // Nothing is wrongly cleared.
   proof owed.misplaces_nothing(required, surveyed, sections, length)  // No group is wrong.
   proof owed.splits_nothing(required, surveyed.records, sections)  // No section is shown as two.

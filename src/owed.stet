@@ -1,10 +1,13 @@
 // The report that the homeowner is owed, line for line. Only claims use it. It deliberately shares
 // no words or rules with report.stet and verdict.stet, so that one slip can't change both.
-part proofs/nothing_forgiven
-part proofs/nothing_hidden
-part proofs/nothing_misplaced
-part proofs/nothing_stale
-part proofs/nothing_uncounted
+part proofs/nothing_forged     // No text from the files can start a line of the report.
+part proofs/nothing_forgiven   // A return visit can't wrongly clear a flue.
+part proofs/nothing_hidden     // Every defect, blocked view and repair appears.
+part proofs/nothing_misplaced  // Each section is named once, in the right group.
+part proofs/nothing_split      // Quotes and dashes can't make two sections of one.
+part proofs/nothing_stale      // An old look can't pass as current.
+part proofs/nothing_uncounted  // A short report says how much it left out.
+part proofs/under_headings     // How those proofs find the lines under a heading.
 
 import time { Date }
 import ./history
