@@ -64,11 +64,11 @@ pub fn Section.group(self) -> Group {
 
 // Returns the required sections in the list's order, and then any others that the records name.
 pub fn gather(required: [Name], records: [Record]) -> List<Section> {
-  // Nothing is lost: every required name has a section, and so does every record.
-  claim every name in required {
-    any section in result { section.name == name and section.is_required }
-  }
+  // Every required name has a section. Those come first, in the list's order.
+  claim result.size >= required.size and every at, name in required { result[at].name == name }
+  claim every at, section in result { section.is_required == (at < required.size) }
 
+  // Every record has a section too.
   claim every record in records {
     any section in result { section.name.key == record.section.key }
   }
@@ -88,10 +88,6 @@ pub fn gather(required: [Name], records: [Record]) -> List<Section> {
         and required.all(name => name.key != section.name.key)
     }
   }
-
-  // The required sections come first, in the list's order.
-  claim result.size >= required.size and every at, name in required { result[at].name == name }
-  claim every at, section in result { section.is_required == (at < required.size) }
 
   // No section comes twice.
   claim if required.all_distinct(name => name.key) {
