@@ -118,7 +118,9 @@ fn last_up_to(dates: [Date], day: Date) -> Date? {
   dates.get(dates.partition_point(date => date <= day) - 1)
 }
 
-// The rest gives the rules in the ticket's words, for claims. `own` has one section's records.
+// The rest states what stands and what settles it, one record at a time, for the claims above and
+// in other modules. README.md has these rules under "Return visits". `own` has one section's
+// records.
 
 spec fn is_problem(record: Record) -> Bool {
   record.finding is :defective | :partly_seen | :inaccessible

@@ -337,7 +337,8 @@ fn mentions(note: Str, phrases: [Str]) -> Bool {
   phrases.any(words => text.contains(words))
 }
 
-// What's text for words, once a note or a line has been single-spaced.
+// Removes the case and the invisible characters from a single-spaced note or line, so that neither
+// can hide the words that it's searched for.
 fn folded(text: Str) -> Text { unicode.fold_full(names.visible_part(text)) }
 
 table finding_named(words: Str) -> Finding? {

@@ -1,5 +1,8 @@
-// The report that the homeowner is owed, line for line. Only claims use it. It deliberately shares
-// no words or rules with report.stet and verdict.stet, so that one slip can't change both.
+// The report that the homeowner is owed, line for line. Only claims use it. It deliberately repeats
+// the words and rules of report.stet and verdict.stet, so that one slip can't change both.
+//
+// The one rule that it shares with them is `Section.last_look`. That's checked against the records
+// themselves by `last_look_is_full`, in proofs/nothing_stale.stet.
 part proofs/nothing_forged     // No text from the files can start a line of the report.
 part proofs/nothing_forgiven   // A return visit can't wrongly clear a flue.
 part proofs/nothing_hidden     // Every defect, blocked view and repair appears.

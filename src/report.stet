@@ -58,7 +58,8 @@ fn clear_reasons(surveyed: Survey, sections: [Section]) -> List<Text> {
   lines
 }
 
-// An old look still clears a section, so the homeowner is told how old it is.
+// An old look still clears a section, so the homeowner is told how old it is. owed.stet calls
+// `last_look` too, so the date is checked by proofs/nothing_stale.stet, and not by this claim.
 fn old_look_reasons(sections: [Section], latest: Date) -> List<Text> {
   claim result == owed.old_looks(sections, latest)
 

@@ -37,7 +37,7 @@ pub fn Section.has_standing(self, problem: Finding) -> Bool {
 }
 
 // If nothing stands, the last look saw the whole section, since each blocked view then has a full
-// look after it.
+// look after it. `last_look_is_full` proves that, in proofs/nothing_stale.stet.
 pub fn Section.last_look(self) -> Date? {
   @records.filter_map(record => if record.is_look() { record.date } else { none }).max()
 }

@@ -40,7 +40,7 @@ pub proof fn forgives_nothing(required: Required, records: [Record], sections: [
   }
 }
 
-// With no visits, every defect and blocked view counts, as it did before there were any.
+// In a survey with no visits, no record is later than another, so every problem stands.
 pub proof fn settles_nothing_without_visits(records: [Record]) {
   require every record in records { record.date is none }
   claim every record in records {
