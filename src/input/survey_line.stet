@@ -107,7 +107,8 @@ fn check_survey_line(line: Str) {
   if not is_printable(line) { fail Mistake.control_character }
 }
 
-// Such a visit would pass for part of a name or a note, and its records would get the wrong date.
+// A stray visit is `Visit: DATE by` anywhere but at the start of a Visit line. It would pass for
+// part of a name or a note, and its records would get the wrong date.
 fn has_stray_visit(line: Str) -> Bool {
   claim result == holds_stray_visit(line)
 
@@ -117,8 +118,10 @@ fn has_stray_visit(line: Str) -> Bool {
     return false
   }
 
-  words = folded(names.single_spaced(line))
+  // With no bar, a line that starts with a visit is a Visit line, so the search skips that one. A
+  // line with a bar is a record, in which a visit is stray even at the start.
   first = if line.has('|') { 0 } else { 1 }
+  words = folded(names.single_spaced(line))
   for at in first..words.size {
     invariant every done in first..at { not has_visit_at(words, done) }
 
