@@ -3,8 +3,10 @@
 part input/list, input/list_spec                    // The list of required sections.
 part input/survey_line, input/survey_line_spec      // One line of the survey.
 part input/survey_file, input/survey_file_spec      // The survey as a whole.
+part input/line_order, input/repairable             // What a survey's line is checked against.
 part input/guarantees                               // What other modules may rely on.
 part proofs/nothing_misdated, proofs/nothing_stray  // The lemmas behind those guarantees.
+part proofs/next_line                               // Steps in the survey reader's proof.
 
 import time { Date }
 import unicode

@@ -21,104 +21,88 @@ pub fn parse_survey(text: Str) -> Survey {
   claim succeeds == is_valid_up_to(text.lines(), text.lines().size)
 
   lines = text.lines()
-  first_written = lines.find_where(line => not is_blank(line))
-  first_visit = lines.find_where(line => kind_of(line) == :visit)
-  var survey = Survey { address: none, visits: [], records: [] }, bad_lines = List<BadLine>()
-
-  // The keys of the sections in which a defect stood when this visit began, and where its records
-  // start.
-  var repairable = Set<Text>(), visit_start = 0
+  order = LineOrder.of(lines)
+  var survey = Survey { address: none, visits: [], records: [] }, repairable = Repairable {}
+  var bad_lines = List<BadLine>()
   for index, line in lines {
-    spec done = lines[..index]
-
-    invariant has_fit_particulars(survey) and has_no_idle_repair(survey.records)
-    invariant every key in repairable { has_entry(survey.records, key, :defective) }
-    invariant if bad_lines.is_empty() {
-      every record in survey.records { (record.date is none) == not lines.any(is_visit_line) }
-    }
-
-    invariant 0 <= visit_start <= survey.records.size
-    invariant if bad_lines.is_empty() { is_address_in(done, survey.address) }
-    invariant if bad_lines.is_empty() { are_visits_in(done, survey.visits) }
-    invariant if bad_lines.is_empty() { are_records_in(done, survey.records) }
-    invariant if bad_lines.is_empty() {
-      survey.records.map(record => record.date) == record_dates(done)
-    }
-
-    invariant if bad_lines.is_empty() { is_last_visit(done, survey.records[visit_start..]) }
-    invariant if bad_lines.is_empty() {
-      every key: Text { repairable.has(key) == had_defect(done, key) }
-    }
-
+    invariant repairable.visit_start <= survey.records.size
     invariant bad_lines.is_empty() == is_valid_up_to(lines, index)
+    invariant if bad_lines.is_empty() { has_read(lines[..index], survey, repairable) }
 
-    last_date = survey.visits.last()?.date
-    prove if bad_lines.is_empty() { last_date == last_visit_date(done) }
-    prove if is_written(line) { (first_written == index) == not done.any(is_written) }
-    prove if is_record_line(line) {
-      (first_visit is some(start) and index < start)
-        == (lines.any(is_visit_line) and not done.any(is_visit_line))
-    }
-
-    {
-      match kind_of(line) {
-        :blank => {}
-        :property => {
-          survey.address = parse_address(line)
-          if first_written != index { fail Mistake.late_property }
-        }
-        :visit => {
-          end_visit(edit repairable, survey.records[visit_start..])
-          visit_start = survey.records.size
-          visit = parse_visit(line)
-          survey.visits.push(visit)
-          if last_date is some(previous) and visit.date <= previous { fail Mistake.early_visit }
-        }
-        :record => {
-          record = parse_record(line, last_date)
-          if first_visit is some(start) and index < start { fail Mistake.before_any_visit }
-          if record.finding == :repaired and not repairable.has(record.section.key) {
-            fail Mistake.nothing_to_repair
-          }
-
-          survey.records.push(record)
-        }
-      }
-    } catch mistake {
+    read_line(edit survey, edit repairable, order, index) catch mistake {
       bad_lines.push(BadLine { number: index + 1, text: line, mistake })
     }
   }
 
   if not bad_lines.is_empty() { fail BadLines { lines: bad_lines } }
-  prove lines.any(is_visit_line) == (survey.visits.size > 0)
-  proof last_visit_is_latest(lines, survey)
+  proof dates_follow_visits(lines, survey)
   proof valid_lines_have_no_stray_visit(lines)
   survey
 }
 
-// A repair doesn't cover a defect from its own visit, whichever was written first.
-fn end_visit(edit repairable: Set<Text>, records: [Record]) {
-  claim every key: Text {
-    repairable.has(key)
-      == (has_entry(records, key, :defective)
-        or (old repairable).has(key) and not has_entry(records, key, :repaired))
+// Adds one line to the survey. A mistake in the line itself is named before one in where it comes.
+// This is inlined because it runs for every line.
+inline fn read_line(
+  edit survey: Survey,
+  edit repairable: Repairable,
+  order: LineOrder,
+  index: Int,
+) {
+  spec lines = order.lines
+  spec was_on_track = order.is_accurate() and has_read(lines[..index], old survey, old repairable)
+
+  proved require 0 <= index < lines.size and repairable.visit_start <= survey.records.size
+  claim repairable.visit_start <= survey.records.size
+  claim if was_on_track {
+    succeeds == may_follow(lines[..index], lines[index], lines.any(is_visit_line))
   }
 
-  for at, record in records {
-    invariant every key: Text {
-      repairable.has(key)
-        == ((old repairable).has(key) and not has_entry(records[..at], key, :repaired))
+  claim if was_on_track and succeeds { has_read(lines[..index + 1], survey, repairable) }
+
+  line = order.lines[index]
+  prove if was_on_track {
+    survey.visits.last()?.date == last_visit_date(lines[..index])
+  }
+
+  proof next_line_adds(lines, index)
+  match kind_of(line) {
+    :blank => {}
+    :property => {
+      survey.address = parse_address(line)
+      if order.has_text_above(index) { fail Mistake.late_property }
     }
-
-    if record.finding == :repaired { _ = repairable.swap_remove(record.section.key) }
-  }
-
-  spec unrepaired = repairable
-  for at, record in records {
-    invariant every key: Text {
-      repairable.has(key) == (unrepaired.has(key) or has_entry(records[..at], key, :defective))
+    :visit => {
+      // Even a bad Visit line starts a visit, so that no repair is refused on its account.
+      spec before = repairable
+      repairable.start_visit(survey.records)
+      proof visit_keeps_up_to_date(lines, index, survey.records, before, repairable)
+      add_visit(edit survey.visits, parse_visit(line))
     }
-
-    if record.finding == :defective { _ = repairable.add(record.section.key) }
+    :record => {
+      record = parse_record(line, survey.visits.last()?.date)
+      if order.is_above_first_visit(index) { fail Mistake.before_any_visit }
+      if not repairable.allows(record) { fail Mistake.nothing_to_repair }
+      survey.records.push(record)
+    }
   }
+}
+
+// An early visit is still added, so that one mistyped year doesn't refuse every visit below it.
+fn add_visit(edit visits: List<Visit>, take visit: Visit) {
+  claim visits == old visits + [visit]
+  claim succeeds == if (old visits).last() is some(last) { last.date < visit.date }
+
+  is_early = visits.last() is some(previous) and visit.date <= previous.date
+  visits.push(visit)
+  if is_early { fail Mistake.early_visit }
+}
+
+// What holds once these lines have been read, if none of them was bad.
+spec fn has_read(lines: [Str], survey: Survey, repairable: Repairable) -> Bool {
+  is_survey_in(lines, survey)
+    and repairable.is_up_to_date(lines, survey.records)
+    and has_fit_particulars(survey)
+    and are_fit_records(survey.records)
+    and has_no_contradiction(survey.records)
+    and has_no_idle_repair(survey.records)
 }
