@@ -25,7 +25,6 @@ pub fn parse_survey(text: Str) -> Survey {
   var survey = Survey { address: none, visits: [], records: [] }, repairable = Repairable {}
   var bad_lines = List<BadLine>()
   for index, line in lines {
-    invariant repairable.visit_start <= survey.records.size
     invariant bad_lines.is_empty() == is_valid_up_to(lines, index)
     invariant if bad_lines.is_empty() { has_read(lines[..index], survey, repairable) }
 

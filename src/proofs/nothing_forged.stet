@@ -40,6 +40,5 @@ proof fn entry_has_no_line_feed(section: Section, length: Length) {
   claim entry(section, length).all(line => not line.has('\n'))
 
   prove every record in section.records { not dated_line(record, section).has('\n') }
-  prove every record in shown(section, length) { not dated_line(record, section).has('\n') }
   prove undated_lines(section).all(line => not line.has('\n'))
 }

@@ -9,7 +9,6 @@ proof fn dates_follow_visits(lines: [Str], survey: Survey) {
   claim ends_with_latest_visit(survey)
 
   dates_rise(lines, lines.size)
-  prove lines.any(is_visit_line) == (survey.visits.size > 0)
 }
 
 proof fn dates_rise(lines: [Str], end: Int) {

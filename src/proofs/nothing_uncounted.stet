@@ -111,6 +111,4 @@ proof fn entry_shrinks(section: Section) {
 
   claim full.size - short.size == section.records.size - shown(section, :short).size
   claim if short.size == full.size { short == full }
-
-  prove shown(section, :full) == section.records
 }
