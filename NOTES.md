@@ -25,10 +25,6 @@
    of a Visit line.
 
 ## Other rules that a user would notice
-- In a survey with no visits nothing is ever settled, so a section with both an `inaccessible` and a
-  `satisfactory` record stays inaccessible.
-- A line with a `|` is always a record, even if it starts with `Property:` or `Visit:`. Rule 9 may
-  still refuse it.
 - A line that breaks rule 9 gets that message, whatever else is wrong with it. Unless it's a Visit
   line too, it starts no visit, so the records below it may be refused on its account.
 - Rule 9 takes only the digits 0 to 9 and plain hyphens for a date, and needs the space after the
@@ -39,20 +35,7 @@
 - A date may be in any year from 0000 to 9999, by the Gregorian calendar.
 - A refused `Visit:` line still starts a visit, so the records below it aren't refused on its
   account. A refused record counts for nothing, so a later repair of its defect is refused too.
-- A section that isn't on the required list counts against the verdict if a defect or a blocked
-  view stands in it, since its name may be a misspelling of a required one.
-- A partly seen section is under Inaccessible, marked as partly seen. If a defect stands too,
-  it's under Defective, where the blocked view is also shown.
-- A file needs no END line. One that's cut short at the end of a line is read as complete, so losing
-  a required name or a `defective` record can give CLEAR.
-- Names are also matched without regard to invisible characters, or to whether an accent was typed
-  as one character or two. Breaks between words do count, so "Bend 15" and "Bend 1 5" are two
-  sections.
 - A required section is shown as the list spells it, and any other as its first record does.
-- Within a group, required sections come in the list's order. Others follow, marked "not on the
-  required list". Every group but Repaired is always printed.
-- A satisfactory record is shown as overruled if anything stands in its section at the end of its
-  visit, or at the end of the survey.
 - A defect or a blocked view needs no note. The report then says that none was made.
 - Only a note's case, extra spaces and invisible characters are ignored when it's searched for
   another finding. So "partly-seen" is accepted, and "defective" is refused even if a combining
