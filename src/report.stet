@@ -138,17 +138,26 @@ fn section_lines(section: Section, length: Length) -> List<Text> {
 fn dated_lines(section: Section, length: Length) -> List<Text> {
   claim result == owed.shown(section, length).map(record => owed.dated_line(record, section))
 
+  match length {
+    :full => dated_lines_where(section, _ => true)
+    :short => {
+      last = last_visit(section)
+      dated_lines_where(section, record => not is_superseded(record, last))
+    }
+  }
+}
+
+fn dated_lines_where(section: Section, is_kept: pure fn(Record) -> Bool) -> List<Text> {
+  claim result == section.records.filter(is_kept).map(record => owed.dated_line(record, section))
+
   past = History.of(section.records)
   has_problem = section.group() is :defective | :inaccessible
-  last = last_visit(section)
   var lines = List<Text>()
   for at, record in section.records {
-    spec kept = section.records[..at].filter(done => owed.is_shown(done, section, length))
+    invariant lines
+      == section.records[..at].filter(is_kept).map(done => owed.dated_line(done, section))
 
-    invariant lines == kept.map(done => owed.dated_line(done, section))
-
-    prove is_superseded(record, last) == not owed.is_shown(record, section, :short)
-    if length == :short and is_superseded(record, last) { continue }
+    if not is_kept(record) { continue }
     when = stamp(record, past.settled_on(record))
     is_overruled = record.finding == :satisfactory
       and (has_problem or record.date is some(day) and past.had_problem(day))
@@ -158,25 +167,7 @@ fn dated_lines(section: Section, length: Length) -> List<Text> {
   lines
 }
 
-// This runs for each dated section of either report, so it doesn't build a list of the dates.
-fn last_visit(section: Section) -> Date? {
-  claim if result is some(last) {
-    any record in section.records { record.date == last }
-  }
-
-  claim every record in section.records {
-    if record.date is some(day) { result is some(last) and day <= last }
-  }
-
-  var latest: Date? = none
-  for record in section.records {
-    day = record.date else continue
-    if latest is some(known) and day <= known { continue }
-    latest = day
-  }
-
-  latest
-}
+fn last_visit(section: Section) -> Date? { section.records.filter_map(record => record.date).max() }
 
 // Whether a short report leaves the record out, given the date of its section's last visit. A
 // defect, a blocked view or a repair is never left out, however old it is.
